@@ -1,0 +1,18 @@
+# Notes
+
+## Open questions
+- **Where is the funeral home's own C module?** None came with the spec, so legacy/ was written from
+  its description. If the real one differs, put it there and call it from src/old_module.c.
+- **Is a "loose center sheet" a half sheet?** It's taken to be one unfolded leaf of two pages, laid
+  in the middle of the folded sheets.
+- **May one of two facing pages be on the loose sheet?** Today it may. They share a spread only
+  while that sheet stays where it was laid.
+- **Is a single page a booklet?** Today it's refused, since there has to be a page for each cover.
+
+## Rules that must always hold
+1. Every page that I supply appears exactly once in the folded booklet, and in my order.
+2. No page is upside down, whichever way my printer turns the paper over.
+3. My first and last pages are the covers, and stay on the outside.
+4. Pages that I mark as facing are seen together, on one spread.
+5. My booklet is refused only if no arrangement could keep these rules, and I'm told the conflict.
+6. The comparison shows every place where a mourner would see something different, and no other.
