@@ -1,0 +1,3 @@
+# Folded Booklet Page Order
+
+Arranges the pages of a funeral service booklet on sheets that are nested and folded.
