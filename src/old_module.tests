@@ -13,3 +13,11 @@ test "the old module rotates the backs for a long-edge printer" {
   expect OldModule.assign(4, is_long_edge: true)
     == [OldSheet { front: side(4, 1), back: side(3, 2, is_rotated: true) }]
 }
+
+test "the old sheets fold into the pages in order, and then the blanks" {
+  page_count = each(0..=40)
+  flip = each(Flip.all)
+  var expected = List.filled_by(page_count, page => Panel.upright(page))
+  while expected.size % 4 != 0 { expected.push(:blank) }
+  expect impose(page_count, flip).fold(flip) == expected
+}

@@ -1,0 +1,20 @@
+// Short ways for tests to write their values.
+import ./paper { Panel, Sheet, Side }
+
+// Reads "1 _ 2v" as the first page, a blank, and the second page upside down.
+pub fn panels(text: Str) -> List<Panel> { text.words().map(word => panel(word)) }
+
+pub fn panel(word: Str) -> Panel {
+  if word == "_" { return :blank }
+  number = word.trim_suffix("v").to_int() else panic("expected a page number")
+  if word.ends_with("v") { :upside_down(number - 1) } else { :upright(number - 1) }
+}
+
+// Reads the front's left and right panels, and then the back's.
+pub fn sheet_of(text: Str) -> Sheet {
+  four = panels(text)
+  Sheet {
+    front: Side { left: four[0], right: four[1] },
+    back: Side { left: four[2], right: four[3] },
+  }
+}
