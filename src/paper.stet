@@ -44,23 +44,29 @@ fn LooseSheet.back_as_read(self, flip: Flip) -> Panel {
   }
 }
 
-// Returns the panels as a reader meets them: going in to the center, and then out again.
+fn PrintJob.panel_count(self) -> Int {
+  4 * @sheets.size + if @loose_sheet is none { 0 } else { 2 }
+}
+
+// A reader passes one leaf of each sheet on the way in to the center, then the loose sheet, and
+// then each sheet's other leaf on the way out.
+fn PrintJob.panel_at(self, position: Size, flip: Flip) -> Panel {
+  leaf = position / 2
+  is_leaf_front = position % 2 == 0
+  if leaf < @sheets.size {
+    sheet = @sheets[leaf]
+    return if is_leaf_front { sheet.front.right } else { sheet.back_as_read(flip).left }
+  }
+
+  if leaf == @sheets.size and @loose_sheet is some(loose) {
+    return if is_leaf_front { loose.front } else { loose.back_as_read(flip) }
+  }
+
+  sheet = @sheets[@panel_count() / 2 - 1 - leaf]
+  if is_leaf_front { sheet.back_as_read(flip).right } else { sheet.front.left }
+}
+
+// Returns the panels in the order that a reader meets them.
 pub fn PrintJob.fold(self, flip: Flip) -> List<Panel> {
-  var booklet = List<Panel>()
-  for sheet in @sheets {
-    booklet.push(sheet.front.right)
-    booklet.push(sheet.back_as_read(flip).left)
-  }
-
-  if @loose_sheet is some(loose) {
-    booklet.push(loose.front)
-    booklet.push(loose.back_as_read(flip))
-  }
-
-  for sheet in reverse @sheets {
-    booklet.push(sheet.back_as_read(flip).right)
-    booklet.push(sheet.front.left)
-  }
-
-  booklet
+  List.filled_by(@panel_count(), position => @panel_at(position, flip))
 }

@@ -1,0 +1,49 @@
+// The new version's assignment of pages to sheets.
+import ./paper { Flip, LooseSheet, Panel, PrintJob, Sheet, Side }
+
+// The fold has its own way to turn a panel, so that a slip in one shows against the other.
+fn rotated(panel: Panel) -> Panel {
+  match panel {
+    :blank => :blank
+    :upright(page) => :upside_down(page)
+    :upside_down(page) => :upright(page)
+  }
+}
+
+// The outermost sheet is at depth 0.
+fn sheet_at(booklet: [Panel], depth: Size, flip: Flip) -> Sheet {
+  first = 2 * depth
+  last = booklet.size - 1 - first
+  Sheet {
+    front: Side { left: booklet[last], right: booklet[first] },
+    back: match flip {
+      :short_edge => Side { left: booklet[first + 1], right: booklet[last - 1] }
+      :long_edge => Side { left: rotated(booklet[last - 1]), right: rotated(booklet[first + 1]) }
+    },
+  }
+}
+
+fn center_leaf(booklet: [Panel], flip: Flip) -> LooseSheet {
+  center = booklet.size / 2
+  LooseSheet {
+    front: booklet[center - 1],
+    back: match flip {
+      :short_edge => rotated(booklet[center])
+      :long_edge => booklet[center]
+    },
+  }
+}
+
+// Returns the sheets that fold into this booklet. Two panels left over go on a loose sheet.
+fn assign(booklet: [Panel], flip: Flip) -> PrintJob {
+  require booklet.size % 2 == 0
+
+  claim result.fold(flip) == booklet
+  claim result.sheets.size == booklet.size / 4
+  claim (result.loose_sheet is none) == (booklet.size % 4 == 0)
+
+  PrintJob {
+    sheets: List.filled_by(booklet.size / 4, depth => sheet_at(booklet, depth, flip)),
+    loose_sheet: if booklet.size % 4 == 0 { none } else { center_leaf(booklet, flip) },
+  }
+}
