@@ -1,4 +1,5 @@
 // Short ways for tests to write their values.
+import ./order { Page }
 import ./paper { Panel, Sheet, Side }
 
 // Reads "1 _ 2v" as the first page, a blank, and the second page upside down.
@@ -17,4 +18,13 @@ pub fn sheet_of(text: Str) -> Sheet {
     front: Side { left: four[0], right: four[1] },
     back: Side { left: four[2], right: four[3] },
   }
+}
+
+// Reads a page from each character. A ">" faces the page before it, so ".<>." is two covers around
+// a facing pair.
+pub fn pages_of(marks: Str) -> List<Page> {
+  List.filled_by(marks.size, at => Page {
+    title: "Page {at + 1}",
+    faces_previous: marks[at] == '>',
+  })
 }

@@ -1,0 +1,51 @@
+// The pages that were supplied, and the conflicts that no arrangement of them could get past.
+
+pub data Page { title: Text, faces_previous: Bool = false }
+
+// Each case holds the index of a page.
+pub type Conflict =
+  | too_few_pages
+  | front_cover_faces(marked: Size)
+  | back_cover_faces(cover: Size)
+  | faces_both_ways(middle: Size)
+
+pub data Refusal { conflicts: List<Conflict> }
+
+// The pages in reading order. The first and the last are the covers.
+pub type Order { pub readonly pages: List<Page> }
+  claim is_free_of_conflict(@pages)
+
+pub spec fn is_free_of_conflict(pages: [Page]) -> Bool {
+  pages.size >= 2 and every page in 0..pages.size {
+    if pages[page].faces_previous {
+      2 <= page < pages.size - 1 and not pages[page - 1].faces_previous
+    }
+  }
+}
+
+fn find_conflicts(pages: [Page]) -> List<Conflict> {
+  claim result.is_empty() == is_free_of_conflict(pages)
+
+  if pages.size < 2 { return [:too_few_pages] }
+  var conflicts = List<Conflict>()
+  for index, page in pages {
+    if not page.faces_previous { continue }
+    if index <= 1 { conflicts.push(:front_cover_faces(index)) }
+    if index >= 2 and pages[index - 1].faces_previous {
+      conflicts.push(:faces_both_ways(index - 1))
+    }
+
+    if index == pages.size - 1 { conflicts.push(:back_cover_faces(index)) }
+  }
+
+  conflicts
+}
+
+pub fn Order.new(pages: [Page]) -> Order {
+  claim succeeds == is_free_of_conflict(pages)
+  claim if succeeds { result.pages == pages }
+
+  conflicts = find_conflicts(pages)
+  if not conflicts.is_empty() { fail Refusal { conflicts } }
+  Order { pages }
+}

@@ -1,0 +1,24 @@
+import ./notation { pages_of }
+
+expect find_conflicts(pages_of("..")) == []
+expect find_conflicts(pages_of(".<><>.")) == []
+
+test "each cover needs a page" {
+  expect find_conflicts(pages_of(each("", ".", ">"))) == [:too_few_pages]
+}
+
+test "a cover can't face a page" {
+  expect find_conflicts(pages_of(">...")) == [:front_cover_faces(0)]
+  expect find_conflicts(pages_of("<>..")) == [:front_cover_faces(1)]
+  expect find_conflicts(pages_of("..<>")) == [:back_cover_faces(3)]
+}
+
+test "a page can't face both of its neighbors" {
+  expect find_conflicts(pages_of(".<>>.")) == [:faces_both_ways(2)]
+}
+
+test "a refusal names every conflict" {
+  expect Order(pages_of("<>.<>>")) fails Refusal {
+    conflicts: [:front_cover_faces(1), :faces_both_ways(4), :back_cover_faces(5)],
+  }
+}
