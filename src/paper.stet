@@ -19,6 +19,13 @@ pub data PrintJob { sheets: List<Sheet>, loose_sheet: LooseSheet? = none }
 // The edge that the printer turns the paper over to print the back.
 pub type Flip = short_edge | long_edge
 
+pub fn Panel.page(self) -> Size? {
+  match self {
+    :blank => none
+    :upright(page) | :upside_down(page) => page
+  }
+}
+
 fn Panel.turned_around(self) -> Panel {
   match self {
     :blank => :blank

@@ -1,0 +1,77 @@
+// Checks a folded booklet, from either version, against the pages that were supplied.
+import ./order { Order }
+import ./paper { Panel }
+import ./rules
+
+pub data Fault { page: Size, kind: FaultKind }
+
+pub table FaultKind | complaint: Str {
+  missing           | "is missing"
+  repeated          | "appears more than once"
+  out_of_order      | "comes after a later page"
+  upside_down       | "is upside down"
+  cover_inside      | "is a cover, but isn't on the outside"
+  facing_apart      | "doesn't face the page before it"
+}
+
+fn is_facing_previous(booklet: [Panel], position: Size, page: Size) -> Bool {
+  position > 0
+    and position % 2 == 0
+    and booklet[position - 1].page() is some(left)
+    and left == page - 1
+}
+
+// Every page in the booklet must be one of the order's.
+pub fn find(order: Order, booklet: [Panel]) -> List<Fault> {
+  claim result.is_empty() == rules.are_kept(order.pages, booklet)
+
+  var faults = List<Fault>()
+  if booklet.first()?.page() != 0 { faults.push(Fault { page: 0, kind: :cover_inside }) }
+
+  var is_seen = List.filled(order.pages.size, false), furthest = 0
+  for position, panel in booklet {
+    invariant faults.is_empty()
+      == (booklet.first()?.page() == 0
+        and rules.shows_only_upright_pages(order.pages, booklet[..position])
+        and rules.is_in_reading_order(booklet[..position])
+        and rules.has_facing_pages_together(order.pages, booklet[..position]))
+    invariant every index in 0..order.pages.size {
+      is_seen[index] == any earlier in 0..position { booklet[earlier].page() == index }
+    }
+
+    invariant every earlier in 0..position {
+      if booklet[earlier].page() is some(index) { index <= furthest }
+    }
+
+    invariant furthest == 0 or (0 < furthest < is_seen.size and is_seen[furthest])
+
+    page = panel.page() else continue
+    if is_seen[page] {
+      faults.push(Fault { page, kind: :repeated })
+    } else if page < furthest {
+      faults.push(Fault { page, kind: :out_of_order })
+    }
+
+    if panel is :upside_down(_) { faults.push(Fault { page, kind: :upside_down }) }
+    if order.pages[page].faces_previous and not is_facing_previous(booklet, position, page) {
+      faults.push(Fault { page, kind: :facing_apart })
+    }
+
+    is_seen[page] = true
+    furthest = max(furthest, page)
+  }
+
+  back_cover = order.pages.size - 1
+  if booklet.last()?.page() != back_cover {
+    faults.push(Fault { page: back_cover, kind: :cover_inside })
+  }
+
+  spec was_faultless = faults.is_empty()
+  for page in 0..order.pages.size {
+    invariant faults.is_empty() == (was_faultless and every index in 0..page { is_seen[index] })
+
+    if not is_seen[page] { faults.push(Fault { page, kind: :missing }) }
+  }
+
+  faults
+}

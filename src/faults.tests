@@ -1,0 +1,16 @@
+import ./notation { pages_of, panels }
+
+fn faults_in(marks: Str, booklet: Str) -> Text {
+  found = find(Order(pages_of(marks)), panels(booklet))
+  found.map(fault => "{fault.page + 1} {fault.kind.name}").join(", ")
+}
+
+expect faults_in("..<>.", "1 _ 2 3 4 5") == ""
+expect faults_in("....", "1 2 _ 4") == "3 missing"
+expect faults_in("...", "1 2 2 3") == "2 repeated"
+expect faults_in("....", "1 3v 2v 4") == "3 upside_down, 2 out_of_order, 2 upside_down"
+expect faults_in("...", "1 2 3 _") == "3 cover_inside"
+expect faults_in("...", "_ 1 2 3") == "1 cover_inside"
+expect faults_in("..<>..", "1 2 3 4 5 6") == "4 facing_apart"
+expect faults_in(".<>.", "1 2 _ _ 3 4") == "3 facing_apart"
+expect faults_in("..", "") == "1 cover_inside, 2 cover_inside, 1 missing, 2 missing"

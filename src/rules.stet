@@ -1,0 +1,60 @@
+// What the spec asks of a folded booklet, as terms for claims. None of this is built, and it is
+// kept apart from the code in faults.stet so that one slip can't change both.
+import ./order { Page, is_free_of_conflict }
+import ./paper { Panel }
+
+pub spec fn are_kept(pages: [Page], booklet: [Panel]) -> Bool {
+  shows_every_page(pages, booklet)
+    and shows_only_upright_pages(pages, booklet)
+    and is_in_reading_order(booklet)
+    and has_covers_outside(pages, booklet)
+    and has_facing_pages_together(pages, booklet)
+}
+
+pub spec fn shows_every_page(pages: [Page], booklet: [Panel]) -> Bool {
+  every page in 0..pages.size {
+    any panel in booklet { panel is :upright(shown) and shown == page }
+  }
+}
+
+pub spec fn shows_only_upright_pages(pages: [Page], booklet: [Panel]) -> Bool {
+  every panel in booklet {
+    panel is :blank or (panel is :upright(page) and page < pages.size)
+  }
+}
+
+// The order is strict, so this also says that no page appears twice.
+pub spec fn is_in_reading_order(booklet: [Panel]) -> Bool {
+  every later in 0..booklet.size {
+    every earlier in 0..later {
+      if booklet[earlier] is :upright(first) and booklet[later] is :upright(second) {
+        first < second
+      }
+    }
+  }
+}
+
+pub spec fn has_covers_outside(pages: [Page], booklet: [Panel]) -> Bool {
+  booklet.first() is some(:upright(0))
+    and booklet.last() is some(:upright(back))
+    and back == pages.size - 1
+}
+
+// The front cover is alone at position 0, so each spread is an odd position and the next one.
+pub spec fn has_facing_pages_together(pages: [Page], booklet: [Panel]) -> Bool {
+  every position in 0..booklet.size {
+    if booklet[position] is :upright(page) and page < pages.size and pages[page].faces_previous {
+      position > 0
+        and position % 2 == 0
+        and booklet[position - 1] is :upright(left)
+        and left == page - 1
+    }
+  }
+}
+
+// Nobody is turned away who could have had a booklet, on any amount of paper.
+pub proof fn only_the_impossible_is_refused(pages: [Page], booklet: [Panel]) {
+  require booklet.size % 2 == 0, are_kept(pages, booklet)
+
+  claim is_free_of_conflict(pages)
+}
