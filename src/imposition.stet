@@ -1,5 +1,8 @@
 // The new version's assignment of pages to sheets.
+import ./order { Order }
+import ./padding { Stock }
 import ./paper { Flip, LooseSheet, Panel, PrintJob, Sheet, Side }
+import ./rules
 
 // The fold has its own way to turn a panel, so that a slip in one shows against the other.
 fn rotated(panel: Panel) -> Panel {
@@ -46,4 +49,14 @@ fn assign(booklet: [Panel], flip: Flip) -> PrintJob {
     sheets: List.filled_by(booklet.size / 4, depth => sheet_at(booklet, depth, flip)),
     loose_sheet: if booklet.size % 4 == 0 { none } else { center_leaf(booklet, flip) },
   }
+}
+
+pub fn impose(order: Order, stock: Stock, flip: Flip) -> PrintJob {
+  claim rules.are_kept(order.pages, result.fold(flip))
+
+  // The covers can't fall out, and nothing can unless a loose sheet was allowed.
+  claim result.sheets.size >= 1
+  claim if stock == :folded_only { result.loose_sheet is none }
+
+  assign(padding.pad(order, stock), flip)
 }

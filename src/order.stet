@@ -49,3 +49,7 @@ pub fn Order.new(pages: [Page]) -> Order {
   if not conflicts.is_empty() { fail Refusal { conflicts } }
   Order { pages }
 }
+
+pub fn Order.faces_next(self, page: Size) -> Bool {
+  page + 1 < @pages.size and @pages[page + 1].faces_previous
+}
