@@ -61,7 +61,7 @@ pub fn find(order: Order, booklet: [Panel]) -> List<Fault> {
     furthest = max(furthest, page)
   }
 
-  back_cover = order.pages.size - 1
+  back_cover = order.back_cover()
   if booklet.last()?.page() != back_cover {
     faults.push(Fault { page: back_cover, kind: :cover_inside })
   }

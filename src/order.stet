@@ -50,6 +50,8 @@ pub fn Order.new(pages: [Page]) -> Order {
   Order { pages }
 }
 
+pub fn Order.back_cover(self) -> Size { @pages.size - 1 }
+
 pub fn Order.faces_next(self, page: Size) -> Bool {
   page + 1 < @pages.size and @pages[page + 1].faces_previous
 }

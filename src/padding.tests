@@ -20,3 +20,74 @@ test "a loose center sheet saves two blanks, but can't be the covers" {
   expect padded("......", :loose_center_allowed) == panels("1 2 3 4 5 6")
   expect padded("..", :loose_center_allowed) == panels("1 _ _ 2")
 }
+
+test "blanks go inside the covers first" {
+  expect padded(".......") == panels("1  2 3  4 5  6 _  7")
+  expect padded("......") == panels("1  _ 2  3 4  5 _  6")
+  expect padded("....<>.") == panels("1  _ 2  3 4  5 6  7")
+}
+
+test "a blank between facing pairs is on a left-hand page" {
+  expect padded(".<>.<>.") == panels("1  2 3  _ 4  5 6  7")
+}
+
+test "a spread is only left empty if no pages can be parted, and then it's the last" {
+  expect padded(".....") == panels("1  _ 2  3 _  4 _  5")
+  expect padded(".<><>.") == panels("1  2 3  4 5  _ _  6")
+}
+
+// Returns every way to finish a booklet in exactly `size` panels that keeps the spec's rules.
+fn completions(marks: Str, begun: List<Panel>, next_page: Size, size: Int) -> List<List<Panel>> {
+  if marks.size - next_page > size - begun.size { return [] }
+  if begun.size == size - 1 { return [begun + [:upright(next_page)]] }
+
+  is_facing = marks[next_page] == '>'
+  var found = List<List<Panel>>()
+  if next_page < marks.size - 1 and (not is_facing or begun.size % 2 == 0) {
+    found.append(completions(marks, begun + [:upright(next_page)], next_page + 1, size))
+  }
+
+  if not is_facing {
+    found.append(completions(marks, begun + [:blank], next_page, size))
+  }
+
+  found
+}
+
+fn smallest_booklets(marks: Str, stock: Stock) -> List<List<Panel>> {
+  var size = 4
+  loop {
+    found = completions(marks, [:upright(0)], 1, size)
+    if not found.is_empty() { return found }
+    size += if stock == :folded_only { 4 } else { 2 }
+  }
+}
+
+// Counts what looks wrong, worst first: empty spreads, empty spreads that have more to read after
+// them, and blanks that aren't inside a cover.
+fn blemishes(booklet: [Panel]) -> (Int, Int, Int) {
+  is_empty =
+    booklet[1..booklet.size - 1].chunks(2).map(spread => spread.all(panel => panel is :blank))
+  (
+    is_empty.count(empty => empty),
+    is_empty[..is_empty.size - 1].count(empty => empty),
+    booklet[2..booklet.size - 2].count(panel => panel is :blank),
+  )
+}
+
+// Returns every way to mark this many inside pages without a conflict.
+fn markings(page_count: Int) -> List<Text> {
+  if page_count < 2 { return [".".repeat(page_count)] }
+  markings(page_count - 1).map(rest => ".{rest}") + markings(page_count - 2).map(rest => "<>{rest}")
+}
+
+test "no arrangement of up to 16 pages uses less paper, or as little with better blanks" {
+  stock = each(Stock.all)
+  for inside in markings(each(0..=14)) {
+    marks = ".{inside}."
+    booklet = padded(marks, stock)
+    rivals = smallest_booklets(marks, stock)
+    expect rivals.has(booklet)
+    expect rivals.map(rival => blemishes(rival)).min() == blemishes(booklet)
+  }
+}
