@@ -1,0 +1,39 @@
+// Reads a list of pages, which has a line for each: `page TITLE`, or `facing TITLE` for one that
+// faces the page before it.
+import unicode
+import ./order { Page }
+
+pub data BadLine { line_number: Int, mistake: Mistake }
+
+pub table Mistake | message: LogLine {
+  not_utf8        | "the text isn't UTF-8"
+  unknown_word    | "expected `page TITLE` or `facing TITLE`"
+  no_title        | "the page needs a title"
+}
+
+// Returns none for a comment or an empty line.
+fn parse_line(bytes: [u8]) -> Page? {
+  text = bytes.utf8() else fail Mistake.not_utf8
+  line = unicode.trim(text)
+  if line.starts_with("#") { return none }
+
+  word = try line.words().first()
+  if word is not "page" | "facing" { fail Mistake.unknown_word }
+  title = unicode.trim(line.trim_prefix(word))
+  if title.is_empty() { fail Mistake.no_title }
+  Page { title, faces_previous: word == "facing" }
+}
+
+pub fn parse(input: [u8]) -> List<Page> {
+  without_mark = input.strip_prefix("\u{feff}") else input
+
+  // A lone CR ends a line too, or the pages after it would be lost in one title.
+  lines = without_mark.replace("\r\n", "\n").replace("\r", "\n")
+  var pages = List<Page>()
+  for index, line in lines.split('\n').list() {
+    parsed = parse_line(line) catch mistake { fail BadLine { line_number: index + 1, mistake } }
+    if parsed is some(page) { pages.push(page) }
+  }
+
+  pages
+}

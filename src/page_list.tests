@@ -1,0 +1,35 @@
+expect parse("") == []
+expect parse("\u{feff}page A") == [Page { title: "A" }]
+expect parse("page A\r\n\r\npages B") fails BadLine { line_number: 3, mistake: :unknown_word }
+expect parse("facing \u{a0}") fails BadLine { line_number: 1, mistake: :no_title }
+expect parse(concat(["page Ren", [0xe9]])) fails BadLine { line_number: 1, mistake: :not_utf8 }
+
+table Title | text: Str {
+  plain     | "The Lord's Prayer"
+  accented  | "Zoë, 1941–2026"
+  numbered  | "Hymn #23"
+  keyword   | "facing page"
+}
+
+table Ending | text: Str {
+  unix       | "\n"
+  windows    | "\r\n"
+  old_mac    | "\r"
+  spaced     | " \n\n\t"
+  commented  | "\n# page Left out\n"
+}
+
+test "every page that is written is read back" (lines: List<(Title, Bool, Ending)>) {
+  var text = "", expected = List<Page>()
+  for (title, faces_previous, ending) in lines {
+    word = if faces_previous { "facing" } else { "page" }
+    text.add("{word} {title.text}{ending.text}")
+    expected.push(Page { title: title.text, faces_previous })
+  }
+
+  expect parse(text) == expected
+}
+
+test "any bytes are read, or refused at one of their lines" (input: List<u8>) {
+  _ = parse(input) catch bad { expect 1 <= bad.line_number <= input.size }
+}
