@@ -1,0 +1,108 @@
+// These tests run the real main on a simulated machine.
+import server/scenarios { CommandResult, run_command, start_command }
+
+const service: Str = embed "../samples/service.txt"
+
+fn with_tool(scene: fn()) {
+  scenarios.run(main, autostart: false, files: [("service.txt", service)], scene)
+}
+
+fn printed(text: Str) -> CommandResult { CommandResult { stdout: "{text}\n" } }
+
+fn failed(exit_code: u8, messages: [Str]) -> CommandResult {
+  CommandResult { exit_code, stderr: messages.map(message => "booklet: {message}\n").join("") }
+}
+
+test "sheets lists the new version's sheets" with scenarios {
+  expected = """
+    Sheet  Side   Left                 Right
+    1      front  [6] With Our Thanks  [1] In Loving Memory
+    1      back   (blank)              (blank)
+    2      front  [5] Abide with Me    [2] Order of Service
+    2      back   [3] Portrait         [4] Her Life
+
+    Print on both sides, in landscape, flipping on the short edge.
+    Fold each sheet with its front outward, and nest them with sheet 1 outermost.
+    Draw a page upside down where it says so, and the flip will turn it upright.
+    """
+  with_tool(() => {
+    expect run_command("sheets service.txt") == printed(expected)
+  })
+}
+
+test "sheets lists the old version's sheets, for a long-edge printer" with scenarios {
+  expected = """
+    Sheet  Side   Left                 Right
+    1      front  (blank)              [1] A
+    1      back   [3] C (upside down)  [2] B (upside down)
+
+    Print on both sides, in landscape, flipping on the long edge.
+    Fold each sheet with its front outward, and nest them with sheet 1 outermost.
+    Draw a page upside down where it says so, and the flip will turn it upright.
+    """
+  with_tool(() => {
+    input = "page A\npage B\npage C"
+    expect run_command("sheets --old --flip long-edge -", input: input) == printed(expected)
+  })
+}
+
+test "sheets says how to print and place a loose sheet" with scenarios {
+  expected = """
+    Sheet  Side   Left                 Right
+    1      front  [5] E                [1] A
+    1      back   [2] B                (blank)
+    loose  front  [3] C
+    loose  back   [4] D (upside down)
+
+    Print on both sides, in landscape, flipping on the short edge.
+    Fold each sheet with its front outward, and nest them with sheet 1 outermost.
+    Print the loose half sheet in portrait, also flipping on the short edge.
+    Lay it in the center, with its front toward the front cover.
+    Draw a page upside down where it says so, and the flip will turn it upright.
+    """
+  with_tool(() => {
+    input = "page A\npage B\npage C\npage D\npage E"
+    expect run_command("sheets --loose-center -", input: input) == printed(expected)
+  })
+}
+
+test "a refusal names each conflict, and prints no sheets" with scenarios {
+  with_tool(() => {
+    input = "facing A\nfacing B\npage C\nfacing D\nfacing E"
+    expect run_command("sheets -", input: input) == failed(1, [
+      "refused: the front cover, [1] A, has no page before it to face",
+      "refused: [2] B can't face the front cover, [1] A",
+      "refused: [4] D can't face both [3] C and [5] E",
+      "refused: [4] D can't face the back cover, [5] E",
+    ])
+
+    expect run_command("sheets -", input: "page A")
+      == failed(1, ["refused: a booklet needs a page for each of its two covers"])
+  })
+}
+
+test "bad input exits with 2" with scenarios {
+  with_tool(() => {
+    expect run_command("sheets -", input: "page A\nB")
+      == failed(2, ["line 2: expected `page TITLE` or `facing TITLE`"])
+    expect run_command("sheets lost") == failed(2, ["\"lost\": no such file or folder"])
+    expect run_command("sheets --flip sideways service.txt").exit_code == 2
+  })
+}
+
+test "a title can't send codes to the terminal" with scenarios {
+  with_tool(() => {
+    for input in ["page \x1b[31mA\npage B", "page \x1b[31mA\nfacing B"] {
+      ran = run_command("sheets -", input: input)
+      expect (ran.stdout + ran.stderr).contains("[1] \u{fffd}[31mA")
+    }
+  })
+}
+
+test "lost output exits with 3" with scenarios {
+  with_tool(() => {
+    process = start_command("sheets service.txt")
+    process.close_output()
+    expect process.wait_for_exit(1m) == 3
+  })
+}

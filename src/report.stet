@@ -1,0 +1,66 @@
+// The words that the command prints.
+import printf
+import unicode
+import ./order { Conflict, Page }
+import ./paper { Flip, Panel, PrintJob }
+
+// A page's number is its place in the list, so it's the same in both versions.
+fn page_name(pages: [Page], page: Size) -> Text {
+  "[{page + 1}] {printf.replace_control_chars(pages[page].title)}"
+}
+
+fn panel_name(pages: [Page], panel: Panel) -> Text {
+  match panel {
+    :blank => "(blank)"
+    :upright(page) => page_name(pages, page)
+    :upside_down(page) => "{page_name(pages, page)} (upside down)"
+  }
+}
+
+pub fn describe_conflict(pages: [Page], conflict: Conflict) -> Text {
+  match conflict {
+    :too_few_pages => "a booklet needs a page for each of its two covers"
+    :front_cover_faces(0) => "the front cover, {page_name(pages, 0)}, has no page before it to face"
+    :front_cover_faces(marked) =>
+      "{page_name(pages, marked)} can't face the front cover, {page_name(pages, 0)}"
+    :back_cover_faces(cover) =>
+      "{page_name(pages, cover - 1)} can't face the back cover, {page_name(pages, cover)}"
+    :faces_both_ways(middle) => {
+      neighbors = "{page_name(pages, middle - 1)} and {page_name(pages, middle + 1)}"
+      "{page_name(pages, middle)} can't face both {neighbors}"
+    }
+  }
+}
+
+table edge_name(flip: Flip) -> Str {
+  :short_edge => "short edge"
+  :long_edge  => "long edge"
+}
+
+fn instructions(job: PrintJob, flip: Flip) -> Text {
+  var text = "Print on both sides, in landscape, flipping on the {edge_name(flip)}.\n"
+  text.add("Fold each sheet with its front outward, and nest them with sheet 1 outermost.\n")
+  if job.loose_sheet is not none {
+    text.add("Print the loose half sheet in portrait, also flipping on the {edge_name(flip)}.\n")
+    text.add("Lay it in the center, with its front toward the front cover.\n")
+  }
+
+  text.add("Draw a page upside down where it says so, and the flip will turn it upright.\n")
+  text
+}
+
+pub fn describe_sheets(pages: [Page], job: PrintJob, flip: Flip) -> Text {
+  var rows: List<List<Text>> = [["Sheet", "Side", "Left", "Right"]]
+  for index, sheet in job.sheets {
+    for (name, side) in [("front", sheet.front), ("back", sheet.back)] {
+      rows.push(["{index + 1}", name, panel_name(pages, side.left), panel_name(pages, side.right)])
+    }
+  }
+
+  if job.loose_sheet is some(loose) {
+    rows.push(["loose", "front", panel_name(pages, loose.front)])
+    rows.push(["loose", "back", panel_name(pages, loose.back)])
+  }
+
+  "{unicode.format_table(rows, [])}\n{instructions(job, flip)}"
+}
