@@ -24,6 +24,7 @@ data Options {
 
 type Command =
   | sheets(file: cli.FileOrDash, SheetOptions)  // list what to print on each sheet
+  | compare(file: cli.FileOrDash)               // fold both versions, and show where they differ
 
 data SheetOptions {
   is_old: Bool,  // use the old C module in place of the new version
@@ -38,7 +39,7 @@ fn Options.stock(self) -> Stock {
 
 fn read_pages(command: Command) -> List<Page> {
   match command {
-    :sheets(file, _) => page_list.parse(io.reader_or_stdin(file.path()).read_all())
+    :sheets(file, _) | :compare(file) => page_list.parse(io.reader_or_stdin(file.path()).read_all())
   }
 }
 
@@ -53,6 +54,11 @@ fn run(options: Options, order: Order) -> Text {
       }
 
       report.describe_sheets(order.pages, job, flip)
+    }
+    :compare(_) => {
+      old_booklet = old_module.impose(order.pages.size, flip).fold(flip)
+      new_booklet = imposition.impose(order, options.stock(), flip).fold(flip)
+      report.describe_comparison(order, old_booklet, new_booklet)
     }
   }
 }

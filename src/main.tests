@@ -106,3 +106,63 @@ test "lost output exits with 3" with scenarios {
     expect process.wait_for_exit(1m) == 3
   })
 }
+
+test "compare shows what a mourner would see, and what the old version gets wrong" with scenarios {
+  expected = """
+      Front cover  both  [1] In Loving Memory
+    * Spread 1     old   [2] Order of Service  [3] Portrait
+                   new   (blank)               [2] Order of Service
+    * Spread 2     old   [4] Her Life          [5] Abide with Me
+                   new   [3] Portrait          [4] Her Life
+    * Spread 3     old   [6] With Our Thanks   (blank)
+                   new   [5] Abide with Me     (blank)
+    * Back cover   old   (blank)
+                   new   [6] With Our Thanks
+
+    A mourner would see something different in 4 places, marked *.
+    The old version has 2 faults:
+      [4] Her Life doesn't face the page before it
+      [6] With Our Thanks is a cover, but isn't on the outside
+    The new version keeps every rule.
+    """
+  with_tool(() => {
+    expect run_command("compare service.txt") == printed(expected)
+    expect run_command("compare --flip long-edge service.txt") == printed(expected)
+  })
+}
+
+test "compare finds no difference where the old version was right" with scenarios {
+  expected = """
+      Front cover  both  [1] A
+      Spread 1     both  [2] B  [3] C
+      Back cover   both  [4] D
+
+    A mourner would see no difference.
+    The old version keeps every rule.
+    The new version keeps every rule.
+    """
+  with_tool(() => {
+    expect run_command("compare -", input: "page A\npage B\nfacing C\npage D") == printed(expected)
+  })
+}
+
+test "compare shows the spread that a loose sheet saves" with scenarios {
+  expected = """
+      Front cover  both  [1] A
+      Spread 1     both  [2] B             [3] C
+      Spread 2     both  [4] D             [5] E
+    * Spread 3     old   [6] F             (blank)
+                   new   (no such spread)
+    * Back cover   old   (blank)
+                   new   [6] F
+
+    A mourner would see something different in 2 places, marked *.
+    The old version has 1 fault:
+      [6] F is a cover, but isn't on the outside
+    The new version keeps every rule.
+    """
+  with_tool(() => {
+    input = "page A\npage B\npage C\npage D\npage E\npage F"
+    expect run_command("compare --loose-center -", input: input) == printed(expected)
+  })
+}

@@ -1,7 +1,9 @@
 // The words that the command prints.
 import printf
 import unicode
-import ./order { Conflict, Page }
+import ./comparison { Place, Stop, View }
+import ./faults
+import ./order { Conflict, Order, Page }
 import ./paper { Flip, Panel, PrintJob }
 
 // A page's number is its place in the list, so it's the same in both versions.
@@ -63,4 +65,57 @@ pub fn describe_sheets(pages: [Page], job: PrintJob, flip: Flip) -> Text {
   }
 
   "{unicode.format_table(rows, [])}\n{instructions(job, flip)}"
+}
+
+fn place_name(place: Place) -> Text {
+  match place {
+    :front_cover => "Front cover"
+    :spread(number) => "Spread {number}"
+    :back_cover => "Back cover"
+  }
+}
+
+fn view_cells(pages: [Page], view: View) -> List<Text> {
+  match view {
+    :cover(panel) => [panel_name(pages, panel)]
+    :spread(left, right) => [panel_name(pages, left), panel_name(pages, right)]
+    :absent => ["(no such spread)"]
+  }
+}
+
+fn stop_rows(pages: [Page], stop: Stop) -> List<List<Text>> {
+  place = place_name(stop.place)
+  if not stop.differs() {
+    return [["  {place}", "both"] + view_cells(pages, stop.new_view)]
+  }
+
+  [
+    ["* {place}", "old"] + view_cells(pages, stop.old_view),
+    ["", "new"] + view_cells(pages, stop.new_view),
+  ]
+}
+
+fn summary(stops: [Stop]) -> Text {
+  count = stops.count(stop => stop.differs())
+  if count == 0 { return "A mourner would see no difference.\n" }
+  "A mourner would see something different in {count.with_noun("place", "places")}, marked *.\n"
+}
+
+fn verdict(version: Str, order: Order, booklet: [Panel]) -> Text {
+  found = faults.find(order, booklet)
+  if found.is_empty() { return "The {version} version keeps every rule.\n" }
+
+  var text = "The {version} version has {found.size.with_noun("fault", "faults")}:\n"
+  for fault in found {
+    text.add("  {page_name(order.pages, fault.page)} {fault.kind.complaint}\n")
+  }
+
+  text
+}
+
+pub fn describe_comparison(order: Order, old_booklet: [Panel], new_booklet: [Panel]) -> Text {
+  stops = comparison.compare(old_booklet, new_booklet)
+  rows = stops.flat_map(stop => stop_rows(order.pages, stop))
+  verdicts = verdict("old", order, old_booklet) + verdict("new", order, new_booklet)
+  "{unicode.format_table(rows, [])}\n{summary(stops)}{verdicts}"
 }
