@@ -53,7 +53,7 @@ fn run(options: Options, order: Order) -> Text {
         imposition.impose(order, options.stock(), flip)
       }
 
-      report.describe_sheets(order.pages, job, flip)
+      report.describe_sheets(order, job, flip)
     }
     :compare(_) => {
       old_booklet = old_module.impose(order.pages.size, flip).fold(flip)

@@ -24,6 +24,8 @@ test "sheets lists the new version's sheets" with scenarios {
     Print on both sides, in landscape, flipping on the short edge.
     Fold each sheet with its front outward, and nest them with sheet 1 outermost.
     Draw a page upside down where it says so, and the flip will turn it upright.
+
+    The folded booklet keeps every rule.
     """
   with_tool(() => {
     expect run_command("sheets service.txt") == printed(expected)
@@ -39,6 +41,9 @@ test "sheets lists the old version's sheets, for a long-edge printer" with scena
     Print on both sides, in landscape, flipping on the long edge.
     Fold each sheet with its front outward, and nest them with sheet 1 outermost.
     Draw a page upside down where it says so, and the flip will turn it upright.
+
+    The folded booklet has 1 fault:
+      [3] C is a cover, but isn't on the outside
     """
   with_tool(() => {
     input = "page A\npage B\npage C"
@@ -59,6 +64,8 @@ test "sheets says how to print and place a loose sheet" with scenarios {
     Print the loose half sheet in portrait, also flipping on the short edge.
     Lay it in the center, with its front toward the front cover.
     Draw a page upside down where it says so, and the flip will turn it upright.
+
+    The folded booklet keeps every rule.
     """
   with_tool(() => {
     input = "page A\npage B\npage C\npage D\npage E"

@@ -51,7 +51,8 @@ fn instructions(job: PrintJob, flip: Flip) -> Text {
   text
 }
 
-pub fn describe_sheets(pages: [Page], job: PrintJob, flip: Flip) -> Text {
+pub fn describe_sheets(order: Order, job: PrintJob, flip: Flip) -> Text {
+  pages = order.pages
   var rows: List<List<Text>> = [["Sheet", "Side", "Left", "Right"]]
   for index, sheet in job.sheets {
     for (name, side) in [("front", sheet.front), ("back", sheet.back)] {
@@ -64,7 +65,8 @@ pub fn describe_sheets(pages: [Page], job: PrintJob, flip: Flip) -> Text {
     rows.push(["loose", "back", panel_name(pages, loose.back)])
   }
 
-  "{unicode.format_table(rows, [])}\n{instructions(job, flip)}"
+  checked = verdict("The folded booklet", order, job.fold(flip))
+  "{unicode.format_table(rows, [])}\n{instructions(job, flip)}\n{checked}"
 }
 
 fn place_name(place: Place) -> Text {
@@ -101,11 +103,11 @@ fn summary(stops: [Stop]) -> Text {
   "A mourner would see something different in {count.with_noun("place", "places")}, marked *.\n"
 }
 
-fn verdict(version: Str, order: Order, booklet: [Panel]) -> Text {
+fn verdict(subject: Str, order: Order, booklet: [Panel]) -> Text {
   found = faults.find(order, booklet)
-  if found.is_empty() { return "The {version} version keeps every rule.\n" }
+  if found.is_empty() { return "{subject} keeps every rule.\n" }
 
-  var text = "The {version} version has {found.size.with_noun("fault", "faults")}:\n"
+  var text = "{subject} has {found.size.with_noun("fault", "faults")}:\n"
   for fault in found {
     text.add("  {page_name(order.pages, fault.page)} {fault.kind.complaint}\n")
   }
@@ -116,6 +118,7 @@ fn verdict(version: Str, order: Order, booklet: [Panel]) -> Text {
 pub fn describe_comparison(order: Order, old_booklet: [Panel], new_booklet: [Panel]) -> Text {
   stops = comparison.compare(old_booklet, new_booklet)
   rows = stops.flat_map(stop => stop_rows(order.pages, stop))
-  verdicts = verdict("old", order, old_booklet) + verdict("new", order, new_booklet)
+  verdicts =
+    verdict("The old version", order, old_booklet) + verdict("The new version", order, new_booklet)
   "{unicode.format_table(rows, [])}\n{summary(stops)}{verdicts}"
 }
