@@ -1,4 +1,5 @@
-import ./notation { panel, panels, sheet_of }
+import ./faults
+import ./notation { pages_of, panel, panels, sheet_of }
 import ./old_module
 
 test "the middle two of six panels go on a loose sheet" {
@@ -18,4 +19,11 @@ test "where no blank is needed, the sheets are the same as the old module's" {
   flip = each(Flip.all)
   booklet = List.filled_by(page_count, page => Panel.upright(page))
   expect assign(booklet, flip) == old_module.impose(page_count, flip)
+}
+
+// The claims only cover calls that return, so this looks for one that doesn't.
+test "every order gets its sheets" (is_pair: List<Bool>, stock: Stock, flip: Flip) {
+  inside = is_pair.map(pair => if pair { "<>" } else { "." }).join("")
+  order = Order(pages_of(".{inside}."))
+  expect faults.find(order, impose(order, stock, flip).fold(flip)) == []
 }
