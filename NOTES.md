@@ -16,3 +16,13 @@
 4. Pages that I mark as facing are seen together, on one spread.
 5. My booklet is refused only if no arrangement could keep these rules, and I'm told the conflict.
 6. The comparison shows every place where a mourner would see something different, and no other.
+
+## Other rules
+- A booklet is refused if a cover is marked as facing a page, or a page as facing both neighbors.
+  Every conflict is named and nothing else is printed, by `compare` and `sheets --old` too.
+- The blank that lines up a facing pair goes on the first left-hand page after the previous pair, or
+  inside the front cover. A single blank at the end goes inside the back cover.
+- Two spare blanks go on different spreads, around unmarked pages. If no two unmarked inside pages
+  are neighbors, the last spread is left empty.
+- `compare` counts spreads from the front, and always sets back cover beside back cover.
+- Pages are told apart by their place in the list, so titles may repeat.

@@ -1,3 +1,81 @@
 # Folded Booklet Page Order
 
-Arranges the pages of a funeral service booklet on sheets that are nested and folded.
+Arranges the pages of a funeral service booklet on sheets that are printed on both sides, nested and
+folded. The old version, the C module in legacy/, pads the end with blanks, which pushes the back
+cover inside. The new one keeps the covers outside and facing pages together. The command folds each
+version's sheets back into a booklet, and shows where a mourner would see something different.
+
+## Running it
+`stet build` writes tmp/main, and needs a C compiler. Keep the folder main.foreign beside the program.
+
+List the pages from cover to cover, as samples/service.txt does. `facing` marks a page that faces the
+one before it. Empty lines and lines that start with `#` are skipped.
+
+    page   In Loving Memory
+    page   Order of Service
+    page   Portrait
+    facing Her Life
+    page   Abide with Me
+    page   With Our Thanks
+
+`compare` reads both versions in folded order. A number in brackets is the page's place in your list.
+
+    $ tmp/main compare samples/service.txt
+      Front cover  both  [1] In Loving Memory
+    * Spread 1     old   [2] Order of Service  [3] Portrait
+                   new   (blank)               [2] Order of Service
+    * Spread 2     old   [4] Her Life          [5] Abide with Me
+                   new   [3] Portrait          [4] Her Life
+    * Spread 3     old   [6] With Our Thanks   (blank)
+                   new   [5] Abide with Me     (blank)
+    * Back cover   old   (blank)
+                   new   [6] With Our Thanks
+
+    A mourner would see something different in 4 places, marked *.
+    The old version has 2 faults:
+      [4] Her Life doesn't face the page before it
+      [6] With Our Thanks is a cover, but isn't on the outside
+    The new version keeps every rule.
+
+`sheets` lists what to print where. It doesn't draw the pages.
+
+    $ tmp/main sheets samples/service.txt
+    Sheet  Side   Left                 Right
+    1      front  [6] With Our Thanks  [1] In Loving Memory
+    1      back   (blank)              (blank)
+    2      front  [5] Abide with Me    [2] Order of Service
+    2      back   [3] Portrait         [4] Her Life
+
+    Print on both sides, in landscape, flipping on the short edge.
+    Fold each sheet with its front outward, and nest them with sheet 1 outermost.
+    Draw a page upside down where it says so, and the flip will turn it upright.
+
+    The folded booklet keeps every rule.
+
+| Option | Meaning |
+|-|-|
+| `--loose-center` | Lets the new version lay a half sheet of two pages in the center, if that saves paper. |
+| `--flip long-edge` | For a printer that turns the paper over its long edge. The default is `short-edge`. |
+| `--old` | Makes `sheets` list the old version's sheets. |
+
+A file named `-` is standard input. The exit code is 1 if the booklet is refused, 2 for bad input or
+options, 3 if output was lost, and otherwise 0, even if the versions differ.
+
+## What's proved
+These hold for any number of pages, either flip, and with or without a loose sheet, whenever the code
+gives an answer.
+- Once folded, the new version's sheets show every page exactly once, upright and in order, with the
+  covers outside and each facing pair on one spread.
+- There is always a folded sheet, and never a loose one unless you allowed it.
+- A list of pages is refused only if no booklet of any size could keep those rules.
+- The check of a folded booklet finds no fault exactly when it keeps those rules.
+- The comparison finds some difference exactly when the two folded booklets differ.
+
+## What's only tested or checked
+- The proofs take the program's fold as what paper does. It's tested on sheets worked out by hand,
+  and hasn't been tried against a real printer.
+- The new version uses the least paper, then has the fewest empty spreads, and then prefers blanks
+  inside the covers. That's tested against a full search, for every list of up to 16 pages.
+- Also only tested: that the code always gives an answer, which conflicts, faults and places it names,
+  reading the list and the options, the printed words, and the C module.
+- Each run checks that the C module, which runs in a sandbox, names no page beyond your last.
