@@ -69,13 +69,14 @@ gives an answer.
 - There is always a folded sheet, and never a loose one unless you allowed it.
 - A list of pages is refused only if no booklet of any size could keep those rules.
 - The check of a folded booklet finds no fault exactly when it keeps those rules.
-- The comparison finds some difference exactly when the two folded booklets differ.
+- The comparison visits each cover and spread once, in order, shows what each booklet has there, and
+  marks every place that looks different and no other.
 
 ## What's only tested or checked
 - The proofs take the program's fold as what paper does. It's tested on sheets worked out by hand,
   and hasn't been tried against a real printer.
 - The new version uses the least paper, then has the fewest empty spreads, and then prefers blanks
   inside the covers. That's tested against a full search, for every list of up to 16 pages.
-- Also only tested: that the code always gives an answer, which conflicts, faults and places it names,
+- Also only tested: that the code always gives an answer, which conflicts and faults it names,
   reading the list and the options, the printed words, and the C module.
 - Each run checks that the C module, which runs in a sandbox, names no page beyond your last.

@@ -11,6 +11,33 @@ pub data Stop { place: Place, old_view: View, new_view: View }
 
 pub fn Stop.differs(self) -> Bool { @old_view != @new_view }
 
+// The panels between the covers that face each other at a spread, or none if there's no such
+// spread.
+spec fn opened_at(booklet: [Panel], number: Int) -> (Panel, Panel)? {
+  if number < 1 or 2 * number >= booklet.size - 1 { return none }
+  (booklet[2 * number - 1], booklet[2 * number])
+}
+
+// Whether a mourner could tell the booklets apart at this place, by a page, a blank, a page that's
+// turned, or a spread that only one of them has.
+pub spec fn looks_different(one: [Panel], other: [Panel], place: Place) -> Bool {
+  match place {
+    :front_cover => one.first() != other.first()
+    :spread(number) => opened_at(one, number) != opened_at(other, number)
+    :back_cover => one.last() != other.last()
+  }
+}
+
+pub spec fn is_seen_at(booklet: [Panel], place: Place, view: View) -> Bool {
+  match (place, view) {
+    (:front_cover, :cover(panel)) => booklet.first() == panel
+    (:spread(number), :spread(left, right)) => opened_at(booklet, number) == (left, right)
+    (:spread(number), :absent) => opened_at(booklet, number) is none
+    (:back_cover, :cover(panel)) => booklet.last() == panel
+    else => false
+  }
+}
+
 fn view_at(booklet: [Panel], place: Place) -> View {
   match place {
     :front_cover => :cover(booklet[0])
@@ -31,6 +58,23 @@ pub fn compare(old_booklet: [Panel], new_booklet: [Panel]) -> List<Stop> {
   require new_booklet.size >= 2 and new_booklet.size % 2 == 0
 
   claim result.any(stop => stop.differs()) == (old_booklet != new_booklet)
+
+  // Every place that looks different is marked, and no other.
+  claim every place: Place {
+    result.any(stop => stop.place == place and stop.differs())
+      == looks_different(old_booklet, new_booklet, place)
+  }
+
+  // Each stop shows what each booklet really has there.
+  claim every stop in result {
+    is_seen_at(old_booklet, stop.place, stop.old_view)
+      and is_seen_at(new_booklet, stop.place, stop.new_view)
+  }
+
+  // The stops go through the thicker booklet from cover to cover, so no place is counted twice.
+  claim 2 * result.size - 2 == max(old_booklet.size, new_booklet.size)
+  claim result[0].place == :front_cover and result[result.size - 1].place == :back_cover
+  claim every number in 1..result.size - 1 { result[number].place == :spread(number) }
 
   last_index = max(old_booklet.size, new_booklet.size) / 2
   stops = List.filled_by(last_index + 1, index => {
