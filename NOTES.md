@@ -20,6 +20,7 @@
 ## Other rules
 - A booklet is refused if a cover is marked as facing a page, or a page as facing both neighbors.
   Every conflict is named and nothing else is printed, by `compare` and `sheets --old` too.
+  A list of one page is only told that it's too short, even if that page is marked.
 - The blank that lines up a facing pair goes on the first left-hand page after the previous pair, or
   inside the front cover. A single blank at the end goes inside the back cover.
 - Two spare blanks go on different spreads, around unmarked pages. If no two unmarked inside pages

@@ -23,12 +23,50 @@ pub spec fn is_free_of_conflict(pages: [Page]) -> Bool {
   }
 }
 
+spec fn is_marked(pages: [Page], page: Int) -> Bool {
+  0 <= page < pages.size and pages[page].faces_previous
+}
+
+// What each conflict says of the list. Until there are two pages, there are no covers to speak of.
+pub spec fn has_conflict(pages: [Page], conflict: Conflict) -> Bool {
+  match conflict {
+    :too_few_pages => pages.size < 2
+    :front_cover_faces(marked) => pages.size >= 2 and marked <= 1 and is_marked(pages, marked)
+    :back_cover_faces(cover) =>
+      pages.size >= 2 and cover == pages.size - 1 and is_marked(pages, cover)
+    :faces_both_ways(middle) =>
+      middle >= 1 and is_marked(pages, middle) and is_marked(pages, middle + 1)
+  }
+}
+
+// Each conflict that the list has is named once, and nothing else is.
+pub spec fn are_the_conflicts(pages: [Page], named: [Conflict]) -> Bool {
+  every conflict: Conflict {
+    named.count_of(conflict) == Int(has_conflict(pages, conflict))
+  }
+}
+
+// The page at which a search from the front has seen the whole conflict.
+spec fn last_mark(conflict: Conflict) -> Int {
+  match conflict {
+    :too_few_pages => 0
+    :front_cover_faces(marked) | :back_cover_faces(marked) => marked
+    :faces_both_ways(middle) => middle + 1
+  }
+}
+
 fn find_conflicts(pages: [Page]) -> List<Conflict> {
   claim result.is_empty() == is_free_of_conflict(pages)
+  claim are_the_conflicts(pages, result)
 
   if pages.size < 2 { return [:too_few_pages] }
   var conflicts = List<Conflict>()
   for index, page in pages {
+    invariant every conflict: Conflict {
+      conflicts.count_of(conflict)
+        == Int(has_conflict(pages, conflict) and last_mark(conflict) < index)
+    }
+
     if not page.faces_previous { continue }
     if index <= 1 { conflicts.push(:front_cover_faces(index)) }
     if index >= 2 and pages[index - 1].faces_previous {
@@ -44,6 +82,9 @@ fn find_conflicts(pages: [Page]) -> List<Conflict> {
 pub fn Order.new(pages: [Page]) -> Order {
   claim succeeds == is_free_of_conflict(pages)
   claim if succeeds { result.pages == pages }
+  claim if fails Refusal { conflicts } {
+    not conflicts.is_empty() and are_the_conflicts(pages, conflicts)
+  }
 
   conflicts = find_conflicts(pages)
   if not conflicts.is_empty() { fail Refusal { conflicts } }

@@ -17,6 +17,11 @@ test "a page can't face both of its neighbors" {
   expect find_conflicts(pages_of(".<>>.")) == [:faces_both_ways(2)]
 }
 
+test "one mark can be part of two conflicts" {
+  expect find_conflicts(pages_of("<>")) == [:front_cover_faces(1), :back_cover_faces(1)]
+  expect find_conflicts(pages_of("<>>.")) == [:front_cover_faces(1), :faces_both_ways(1)]
+}
+
 test "a refusal names every conflict" {
   expect Order(pages_of("<>.<>>")) fails Refusal {
     conflicts: [:front_cover_faces(1), :faces_both_ways(4), :back_cover_faces(5)],

@@ -1,6 +1,6 @@
 // What the spec asks of a folded booklet, as terms for claims. None of this is built, and it is
 // kept apart from the code in faults.stet so that one slip can't change both.
-import ./order { Page, is_free_of_conflict }
+import ./order { Conflict, Page, has_conflict, is_free_of_conflict }
 import ./paper { Panel }
 
 pub spec fn are_kept(pages: [Page], booklet: [Panel]) -> Bool {
@@ -57,4 +57,14 @@ pub proof fn only_the_impossible_is_refused(pages: [Page], booklet: [Panel]) {
   require booklet.size % 2 == 0, are_kept(pages, booklet)
 
   claim is_free_of_conflict(pages)
+}
+
+// Nobody is sent to change a mark for nothing: any one conflict rules out every booklet, whatever
+// the other marks are.
+pub proof fn each_conflict_is_fatal(pages: [Page], conflict: Conflict, booklet: [Panel]) {
+  require booklet.size % 2 == 0, has_conflict(pages, conflict)
+
+  claim not are_kept(pages, booklet)
+
+  if are_kept(pages, booklet) { only_the_impossible_is_refused(pages, booklet) }
 }
