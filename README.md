@@ -69,7 +69,8 @@ gives an answer.
 - There is always a folded sheet, and never a loose one unless you allowed it.
 - A list of pages is refused only if no booklet of any size could keep those rules. The refusal
   holds each of the list's conflicts once, and nothing else. Any one of them rules out every booklet.
-- The check of a folded booklet finds no fault exactly when it keeps those rules.
+- The check of a folded booklet finds no fault exactly when it keeps those rules. Each fault that it
+  names is real, none is left out, and none is named twice unless its page is there twice.
 - The comparison visits each cover and spread once, in order, shows what each booklet has there, and
   marks every place that looks different and no other.
 
@@ -78,6 +79,6 @@ gives an answer.
   and hasn't been tried against a real printer.
 - The new version uses the least paper, then has the fewest empty spreads, and then prefers blanks
   inside the covers. That's tested against a full search, for every list of up to 16 pages.
-- Also only tested: that the code always gives an answer, which faults it names,
+- Also only tested: that the code always gives an answer,
   reading the list and the options, the printed words, and the C module.
 - Each run checks that the C module, which runs in a sandbox, names no page beyond your last.

@@ -14,6 +14,13 @@ pub table FaultKind | complaint: Str {
   facing_apart      | "doesn't face the page before it"
 }
 
+// A fault is only named twice if its page is there twice.
+spec fn are_counted_once(faults: [Fault]) -> Bool {
+  every fault: Fault {
+    faults.count_of(fault) <= 1 or faults.has(Fault { page: fault.page, kind: :repeated })
+  }
+}
+
 fn is_facing_previous(booklet: [Panel], position: Size, page: Size) -> Bool {
   position > 0
     and position % 2 == 0
@@ -25,6 +32,13 @@ fn is_facing_previous(booklet: [Panel], position: Size, page: Size) -> Bool {
 pub fn find(order: Order, booklet: [Panel]) -> List<Fault> {
   claim result.is_empty() == rules.are_kept(order.pages, booklet)
 
+  // Each fault that's named is real, and none is left out.
+  claim every fault: Fault {
+    result.has(fault) == rules.has_fault(order.pages, booklet, fault)
+  }
+
+  claim are_counted_once(result)
+
   var faults = List<Fault>()
   if booklet.first()?.page() != 0 { faults.push(Fault { page: 0, kind: :cover_inside }) }
 
@@ -35,6 +49,13 @@ pub fn find(order: Order, booklet: [Panel]) -> List<Fault> {
         and rules.shows_only_upright_pages(order.pages, booklet[..position])
         and rules.is_in_reading_order(booklet[..position])
         and rules.has_facing_pages_together(order.pages, booklet[..position]))
+    invariant every fault: Fault {
+      faults.has(fault)
+        == ((fault == Fault { page: 0, kind: :cover_inside } and booklet.first()?.page() != 0)
+          or any earlier in 0..position { rules.is_fault_at(order.pages, booklet, earlier, fault) })
+    }
+
+    invariant are_counted_once(faults)
     invariant every index in 0..order.pages.size {
       is_seen[index] == any earlier in 0..position { booklet[earlier].page() == index }
     }
@@ -67,7 +88,15 @@ pub fn find(order: Order, booklet: [Panel]) -> List<Fault> {
   }
 
   spec was_faultless = faults.is_empty()
+  spec found_so_far = faults
   for page in 0..order.pages.size {
+    invariant are_counted_once(faults)
+    invariant every fault: Fault {
+      faults.has(fault)
+        == (found_so_far.has(fault)
+          or (fault.kind == :missing and fault.page < page and not is_seen[fault.page]))
+    }
+
     invariant faults.is_empty() == (was_faultless and every index in 0..page { is_seen[index] })
 
     if not is_seen[page] { faults.push(Fault { page, kind: :missing }) }

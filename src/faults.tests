@@ -8,6 +8,7 @@ fn faults_in(marks: Str, booklet: Str) -> Text {
 expect faults_in("..<>.", "1 _ 2 3 4 5") == ""
 expect faults_in("....", "1 2 _ 4") == "3 missing"
 expect faults_in("...", "1 2 2 3") == "2 repeated"
+expect faults_in("....", "1 2 3 2 _ 4") == "2 repeated"
 expect faults_in("....", "1 3v 2v 4") == "3 upside_down, 2 out_of_order, 2 upside_down"
 expect faults_in("...", "1 2 3 _") == "3 cover_inside"
 expect faults_in("...", "_ 1 2 3") == "1 cover_inside"

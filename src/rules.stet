@@ -1,5 +1,6 @@
 // What the spec asks of a folded booklet, as terms for claims. None of this is built, and it is
 // kept apart from the code in faults.stet so that one slip can't change both.
+import ./faults { Fault }
 import ./order { Conflict, Page, has_conflict, is_free_of_conflict }
 import ./paper { Panel }
 
@@ -50,6 +51,45 @@ pub spec fn has_facing_pages_together(pages: [Page], booklet: [Panel]) -> Bool {
         and left == page - 1
     }
   }
+}
+
+// What each fault says of a booklet.
+pub spec fn has_fault(pages: [Page], booklet: [Panel], fault: Fault) -> Bool {
+  page = fault.page
+  match fault.kind {
+    :missing => page < pages.size and not is_shown_before(booklet, booklet.size, page)
+    :cover_inside => (page == 0 and not is_shown_at(booklet, 0, page))
+      or (page == pages.size - 1 and not is_shown_at(booklet, booklet.size - 1, page))
+    :repeated | :out_of_order | :upside_down | :facing_apart => any position in 0..booklet.size {
+      is_fault_at(pages, booklet, position, fault)
+    }
+  }
+}
+
+// A page that's seen again is only called repeated, and not out of order as well.
+pub spec fn is_fault_at(pages: [Page], booklet: [Panel], position: Int, fault: Fault) -> Bool {
+  page = fault.page
+  is_shown_at(booklet, position, page) and match fault.kind {
+    :repeated => is_shown_before(booklet, position, page)
+    :out_of_order => not is_shown_before(booklet, position, page) and any earlier in 0..position {
+      booklet[earlier] is :upright(other) | :upside_down(other) and other > page
+    }
+    :upside_down => booklet[position] is :upside_down(_)
+    :facing_apart => page < pages.size
+      and pages[page].faces_previous
+      and not (position % 2 == 0 and is_shown_at(booklet, position - 1, page - 1))
+    :missing | :cover_inside => false
+  }
+}
+
+spec fn is_shown_at(booklet: [Panel], position: Int, page: Int) -> Bool {
+  0 <= position < booklet.size
+    and booklet[position] is :upright(shown) | :upside_down(shown)
+    and shown == page
+}
+
+spec fn is_shown_before(booklet: [Panel], end: Int, page: Int) -> Bool {
+  any position in 0..end { is_shown_at(booklet, position, page) }
 }
 
 // Nobody is turned away who could have had a booklet, on any amount of paper.
