@@ -67,6 +67,7 @@ gives an answer.
 - Once folded, the new version's sheets show every page exactly once, upright and in order, with the
   covers outside and each facing pair on one spread.
 - There is always a folded sheet, and never a loose one unless you allowed it.
+- Within that, no sheets that keep those rules use less paper. A loose sheet counts as half.
 - A list of pages is refused only if no booklet of any size could keep those rules. The refusal
   holds each of the list's conflicts once, and nothing else. Any one of them rules out every booklet.
 - The check of a folded booklet finds no fault exactly when it keeps those rules. Each fault that it
@@ -77,8 +78,8 @@ gives an answer.
 ## What's only tested or checked
 - The proofs take the program's fold as what paper does. It's tested on sheets worked out by hand,
   and hasn't been tried against a real printer.
-- The new version uses the least paper, then has the fewest empty spreads, and then prefers blanks
-  inside the covers. That's tested against a full search, for every list of up to 16 pages.
+- On that paper, the new version has the fewest empty spreads, and then prefers blanks inside the
+  covers. That's tested against a full search, for every list of up to 16 pages.
 - Also only tested: that the code always gives an answer,
   reading the list and the options, the printed words, and the C module.
 - Each run checks that the C module, which runs in a sandbox, names no page beyond your last.

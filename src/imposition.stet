@@ -60,3 +60,17 @@ pub fn impose(order: Order, stock: Stock, flip: Flip) -> PrintJob {
 
   assign(padding.pad(order, stock), flip)
 }
+
+spec fn half_sheets(job: PrintJob) -> Int { 2 * job.sheets.size + Int(job.loose_sheet is not none) }
+
+// No paper is wasted: any other sheets that fold into a booklet that keeps the rules take as much.
+pub proof fn none_uses_less_paper(order: Order, stock: Stock, flip: Flip, rival: PrintJob) {
+  require rival.sheets.size >= 1, stock == :loose_center_allowed or rival.loose_sheet is none
+  require rules.are_kept(order.pages, rival.fold(flip))
+
+  claim half_sheets(impose(order, stock, flip)) <= half_sheets(rival)
+
+  booklet = rival.fold(flip)
+  prove booklet.size == 2 * half_sheets(rival)
+  prove padding.pad(order, stock).size <= booklet.size
+}

@@ -1,5 +1,7 @@
 // The new version's padding, which decides where the blanks go.
-import ./order { Order }
+part least_paper
+
+import ./order { Order, Page }
 import ./paper { Panel }
 import ./rules
 
@@ -24,8 +26,25 @@ fn Run.follows_front_cover(self) -> Bool { @start == 1 }
 fn Run.precedes_back_cover(self, order: Order) -> Bool { @end == order.back_cover() }
 
 fn find_runs(order: Order) -> List<Run> {
+  claim every run in result { run.is_between_pairs(order) }
+  claim order.pages.size + result.count(run => run.needs_blank()) == panels_from(order.pages, 0)
+
   var runs = List<Run>(), start = 1
-  for page in 1..=order.back_cover() {
+  for page in 1..order.pages.size {
+    invariant 1 <= start <= page
+    invariant page < order.pages.size or start == page
+    invariant every run in runs { run.is_between_pairs(order) }
+    invariant every earlier in start..page {
+      not order.pages[earlier].faces_previous and not order.faces_next(earlier)
+    }
+
+    invariant start == order.pages.size
+      or must_be_on_right(order.pages, start - 1)
+      or (start == page and order.faces_next(start - 1))
+    invariant panels_from(order.pages, start) == panels_from(order.pages, page) + page - start
+    invariant panels_from(order.pages, 0)
+      == start - 1 + runs.count(run => run.needs_blank()) + panels_from(order.pages, start - 1)
+
     if page == order.back_cover() or order.faces_next(page) or order.pages[page].faces_previous {
       if start < page { runs.push(Run { start, end: page }) }
       start = page + 1
@@ -50,24 +69,39 @@ fn covers_lined_by_stretching(run: Run, order: Order) -> Int {
   if beside > 0 and run.needs_blank() { beside - 1 } else { beside }
 }
 
-// Returns the pages that look best after a blank. This is only taste: `pad` keeps the rules
-// whichever pages are chosen.
+// Returns the pages that look best after a blank. `pad` keeps the rules whichever pages are chosen,
+// but a poor choice would waste paper.
 fn pages_after_blanks(order: Order, stock: Stock) -> Set<Int> {
+  claim any stretched: Run? { wastes_no_paper(result, stretched, order, stock) }
+
   runs = find_runs(order)
   var chosen = Set<Int>()
   for run in runs {
+    invariant every page in chosen { needs_blank_before(order.pages, page) }
+
     // A blank at a run's start is on a left-hand page, where readers are used to one. The last run
     // leaves its blank for the inside of the back cover.
     if run.needs_blank() and not run.precedes_back_cover(order) { chosen.add(run.start) }
   }
 
   // A stretched run has a blank at each end. If it has a third, that goes before its last page.
-  if run_to_stretch(runs, order, stock) is some(run) {
+  stretched = run_to_stretch(runs, order, stock)
+  if stretched is some(run) {
     chosen.add(run.start)
     if run.needs_blank() { chosen.add(run.end - 1) }
   }
 
+  prove wastes_no_paper(chosen, stretched, order, stock)
   chosen
+}
+
+spec fn keeps_rules_so_far(pages: [Page], booklet: [Panel], next_page: Size) -> Bool {
+  next_page < pages.size
+    and booklet.first() is some(:upright(0))
+    and rules.shows_every_page(pages[..next_page], booklet)
+    and rules.shows_only_upright_pages(pages[..next_page], booklet)
+    and rules.is_in_reading_order(booklet)
+    and rules.has_facing_pages_together(pages, booklet)
 }
 
 // Returns the pages in reading order, with blanks among them.
@@ -75,9 +109,30 @@ pub fn pad(order: Order, stock: Stock) -> List<Panel> {
   claim rules.are_kept(order.pages, result)
   claim stock.can_make(result.size)
 
+  // No booklet that keeps the rules on this stock is shorter.
+  claim every rival: List<Panel> {
+    if rules.are_kept(order.pages, rival) and stock.can_make(rival.size) {
+      result.size <= rival.size
+    }
+  } by {
+    none_is_shorter(order.pages, rival)
+  }
+
   after_blanks = pages_after_blanks(order, stock)
   var booklet: List<Panel> = [:upright(0)]
   for page in 1..order.back_cover() {
+    invariant keeps_rules_so_far(order.pages, booklet, page)
+    invariant if order.pages[page].faces_previous {
+      booklet.size % 2 == 0 and booklet.last() is some(:upright(last)) and last == page - 1
+    }
+
+    invariant every stretched: Run? {
+      if wastes_no_paper(after_blanks, stretched, order, stock) {
+        booklet.size - 1 + panels_from(order.pages, page - 1)
+          <= panels_from(order.pages, 0) + spare_blanks_before(page, stretched)
+      }
+    }
+
     if after_blanks.has(page) and not order.pages[page].faces_previous { booklet.push(:blank) }
 
     is_right_hand = booklet.size % 2 == 0
@@ -85,7 +140,17 @@ pub fn pad(order: Order, stock: Stock) -> List<Panel> {
     booklet.push(:upright(page))
   }
 
-  while not stock.can_make(booklet.size + 1) { booklet.push(:blank) }
+  spec needed = panels_from(order.pages, 0)
+  spec least = if stock.can_make(needed) { needed } else { needed + 2 }
+  prove needed % 2 == 0 and stock.can_make(least)
+  prove booklet.size < least
+  while not stock.can_make(booklet.size + 1) {
+    invariant keeps_rules_so_far(order.pages, booklet, order.back_cover())
+    invariant booklet.size < least
+
+    booklet.push(:blank)
+  }
+
   booklet.push(:upright(order.back_cover()))
   booklet
 }
