@@ -61,6 +61,16 @@ one before it. Empty lines and lines that start with `#` are skipped.
 A file named `-` is standard input. The exit code is 1 if the booklet is refused, 2 for bad input or
 options, 3 if output was lost, and otherwise 0, even if the versions differ.
 
+## Where the blanks go
+Of the booklets that keep the rules, the new version prefers, in this order:
+1. the least paper
+2. the fewest empty spreads
+3. an empty spread that comes last
+4. the most blanks on the insides of the covers
+
+So `page, page, facing, page, page` gives `1 2 3 4 _ _ _ 5`. Although `1 _ _ 2 3 4 _ 5` has more blanks
+inside the covers, it opens on an empty spread.
+
 ## What's proved
 These hold for any number of pages, either flip, and with or without a loose sheet, whenever the code
 gives an answer.
@@ -68,6 +78,7 @@ gives an answer.
   covers outside and each facing pair on one spread.
 - There is always a folded sheet, and never a loose one unless you allowed it.
 - Within that, no sheets that keep those rules use less paper. A loose sheet counts as half.
+- No spread is empty, except perhaps the last.
 - A list of pages is refused only if no booklet of any size could keep those rules. The refusal
   holds each of the list's conflicts once, and nothing else. Any one of them rules out every booklet.
 - The check of a folded booklet finds no fault exactly when it keeps those rules. Each fault that it
@@ -78,8 +89,8 @@ gives an answer.
 ## What's only tested or checked
 - The proofs take the program's fold as what paper does. It's tested on sheets worked out by hand,
   and hasn't been tried against a real printer.
-- On that paper, the new version has the fewest empty spreads, and then prefers blanks inside the
-  covers. That's tested against a full search, for every list of up to 16 pages.
+- Which arrangement of blanks is best, by preferences 2 and 4 above. That's tested against a full
+  search for every list of up to 16 pages, and against a quicker one for generated lists of up to 210.
 - Also only tested: that the code always gives an answer,
   reading the list and the options, the printed words, and the C module.
 - Each run checks that the C module, which runs in a sandbox, names no page beyond your last.

@@ -56,7 +56,7 @@ spec fn Run.has_no_pair(self, order: Order) -> Bool {
 
 // What the proof needs to know of a run that has a cover or a facing pair on each side.
 spec fn Run.is_between_pairs(self, order: Order) -> Bool {
-  @start >= 1
+  1 <= @start < @end
     and @has_no_pair(order)
     and if @needs_blank() { needs_blank_before(order.pages, @start) }
 }

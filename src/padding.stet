@@ -72,12 +72,15 @@ fn covers_lined_by_stretching(run: Run, order: Order) -> Int {
 // Returns the pages that look best after a blank. `pad` keeps the rules whichever pages are chosen,
 // but a poor choice would waste paper.
 fn pages_after_blanks(order: Order, stock: Stock) -> Set<Int> {
+  claim every page in result { page >= 0 and not order.faces_next(page) }
   claim any stretched: Run? { wastes_no_paper(result, stretched, order, stock) }
 
   runs = find_runs(order)
   var chosen = Set<Int>()
   for run in runs {
-    invariant every page in chosen { needs_blank_before(order.pages, page) }
+    invariant every page in chosen {
+      page >= 0 and not order.faces_next(page) and needs_blank_before(order.pages, page)
+    }
 
     // A blank at a run's start is on a left-hand page, where readers are used to one. The last run
     // leaves its blank for the inside of the back cover.
@@ -126,6 +129,8 @@ pub fn pad(order: Order, stock: Stock) -> List<Panel> {
       booklet.size % 2 == 0 and booklet.last() is some(:upright(last)) and last == page - 1
     }
 
+    invariant booklet.last() != :blank
+    invariant every at in 1..booklet.size { booklet[at - 1] != :blank or booklet[at] != :blank }
     invariant every stretched: Run? {
       if wastes_no_paper(after_blanks, stretched, order, stock) {
         booklet.size - 1 + panels_from(order.pages, page - 1)
@@ -143,10 +148,14 @@ pub fn pad(order: Order, stock: Stock) -> List<Panel> {
   spec needed = panels_from(order.pages, 0)
   spec least = if stock.can_make(needed) { needed } else { needed + 2 }
   prove needed % 2 == 0 and stock.can_make(least)
+  spec filled = booklet.size
   prove booklet.size < least
   while not stock.can_make(booklet.size + 1) {
     invariant keeps_rules_so_far(order.pages, booklet, order.back_cover())
     invariant booklet.size < least
+    invariant filled <= booklet.size and booklet.size / 4 == filled / 4
+    invariant booklet[filled - 1] != :blank
+    invariant every at in 1..filled { booklet[at - 1] != :blank or booklet[at] != :blank }
 
     booklet.push(:blank)
   }

@@ -36,6 +36,12 @@ test "a spread is only left empty if no pages can be parted, and then it's the l
   expect padded(".<><>.") == panels("1  2 3  4 5  _ _  6")
 }
 
+test "an empty spread goes last, even if more blanks could have been inside the covers" {
+  expect padded(".<>..") == panels("1  2 3  4 _  _ _  5")
+  expect blemishes(panels("1  2 3  4 _  _ _  5")) == (1, 0, 2)
+  expect blemishes(panels("1  _ _  2 3  4 _  5")) == (1, 1, 1)
+}
+
 // Returns every way to finish a booklet in exactly `size` panels that keeps the spec's rules.
 fn completions(marks: Str, begun: List<Panel>, next_page: Size, size: Int) -> List<List<Panel>> {
   if marks.size - next_page > size - begun.size { return [] }
@@ -89,5 +95,45 @@ test "no arrangement of up to 16 pages uses less paper, or as little with better
     rivals = smallest_booklets(marks, stock)
     expect rivals.has(booklet)
     expect rivals.map(rival => blemishes(rival)).min() == blemishes(booklet)
+    expect fewest_blemishes(marks, booklet.size) == blemishes(booklet)
   }
+}
+
+// Finds the best of all booklets of this size without listing them. It goes a spread at a time, and
+// keeps only the best way to reach each page. The test above checks it against the full search.
+fn fewest_blemishes(marks: Str, size: Int) -> (Int, Int, Int)? {
+  back_cover = marks.size - 1
+  last_spread = size / 2 - 1
+  var best_before = Map.of_pairs([(1, (0, 0, 0))])
+  for spread in 1..=last_spread {
+    var reached = Map<Int, (Int, Int, Int)>()
+    for page, (empty, early, stray) in best_before {
+      for (left, right) in [(1, 1), (1, 0), (0, 1), (0, 0)] {
+        next_page = page + left + right
+        if next_page > back_cover or marks[next_page] == '>' { continue }
+
+        is_empty = next_page == page
+        cost = (
+          empty + Int(is_empty),
+          early + Int(is_empty and spread < last_spread),
+          stray + Int(left == 0 and spread > 1) + Int(right == 0 and spread < last_spread),
+        )
+        if cost <= (reached.get(next_page) else cost) { reached[next_page] = cost }
+      }
+    }
+
+    best_before = reached
+  }
+
+  best_before.get(back_cover)
+}
+
+// Each is a number of unmarked pages, and a facing pair goes between one and the next.
+type Runs = List<RunLength> where it.size <= 30
+type RunLength = Int where 0 <= it <= 5
+
+test "no arrangement of a long list has better blanks" (runs: Runs, stock: Stock) {
+  marks = ".{runs.map(length => ".".repeat(length)).join("<>")}."
+  booklet = padded(marks, stock)
+  expect fewest_blemishes(marks, booklet.size) == blemishes(booklet)
 }
