@@ -27,3 +27,4 @@
   are neighbors, the last spread is left empty.
 - `compare` counts spreads from the front, and always sets back cover beside back cover.
 - Pages are told apart by their place in the list, so titles may repeat.
+- A title that contains "(upside down)" is printed in quotes, since there it isn't an instruction.

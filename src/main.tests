@@ -106,6 +106,16 @@ test "a title can't send codes to the terminal" with scenarios {
   })
 }
 
+test "a title can't pass for the instruction to draw its page upside down" with scenarios {
+  with_tool(() => {
+    input = "page A\npage B (upside down)\npage (upside down)\npage D"
+    expect run_command("sheets -", input: input).stdout.lines()[2]
+      == `1      back   [2] "B (upside down)"  [3] "(upside down)"`
+    expect run_command("sheets --flip long-edge -", input: input).stdout.lines()[2]
+      == `1      back   [3] "(upside down)" (upside down)  [2] "B (upside down)" (upside down)`
+  })
+}
+
 test "lost output exits with 3" with scenarios {
   with_tool(() => {
     process = start_command("sheets service.txt")

@@ -6,17 +6,56 @@ import ./faults
 import ./order { Conflict, Order, Page }
 import ./paper { Flip, Panel, PrintJob }
 
+// A title that says "(upside down)" is put in quotes, so that nobody takes it for an instruction.
+fn title_text(title: Str) -> Text {
+  claim not result.ends_with("(upside down)")
+
+  safe = printf.replace_control_chars(title)
+  if safe.contains("(upside down)") { "\"{safe}\"" } else { safe }
+}
+
 // A page's number is its place in the list, so it's the same in both versions.
 fn page_name(pages: [Page], page: Size) -> Text {
-  "[{page + 1}] {printf.replace_control_chars(pages[page].title)}"
+  claim reads_as(result, :upright(page))
+
+  title = title_text(pages[page].title)
+  name = "[{page + 1}] {title}"
+  prove name[name.size - title.size - 2] == ']'
+  prove if title.size >= 13 {
+    name.bytes[name.size - 13..] == title.bytes[title.size - 13..]
+  }
+
+  name
+}
+
+// How a reader takes a cell: by the number at its start and the words at its end.
+pub spec fn reads_as(cell: Str, panel: Panel) -> Bool {
+  match panel {
+    :blank => cell == "(blank)"
+    :upright(page) => has_number(cell, page + 1) and not cell.ends_with("(upside down)")
+    :upside_down(page) => has_number(cell, page + 1) and cell.ends_with("(upside down)")
+  }
+}
+
+spec fn has_number(cell: Str, number: Int) -> Bool {
+  cell.starts_with("[" + signed_decimal(number) + "] ")
 }
 
 fn panel_name(pages: [Page], panel: Panel) -> Text {
+  claim reads_as(result, panel)
+
   match panel {
     :blank => "(blank)"
     :upright(page) => page_name(pages, page)
     :upside_down(page) => "{page_name(pages, page)} (upside down)"
   }
+}
+
+// No title can make a cell read as another page, or as the same page the other way up.
+pub proof fn a_cell_reads_one_way(cell: Str, one: Panel, other: Panel) {
+  require reads_as(cell, one), reads_as(cell, other)
+
+  claim one == other
 }
 
 pub fn describe_conflict(pages: [Page], conflict: Conflict) -> Text {
