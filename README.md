@@ -79,6 +79,9 @@ gives an answer.
 - There is always a folded sheet, and never a loose one unless you allowed it.
 - Within that, no sheets that keep those rules use less paper. A loose sheet counts as half.
 - No spread is empty, except perhaps the last.
+- The rows of the table that `sheets` prints are those very sheets, side by side in order. Each cell
+  has its page's number, and ends in "(upside down)" only if it's to be drawn so, whatever the title.
+  The instructions name your flip, and "keeps every rule" is said exactly when the listed sheets do.
 - A list of pages is refused only if no booklet of any size could keep those rules. The refusal
   holds each of the list's conflicts once, and nothing else. Any one of them rules out every booklet.
 - The check of a folded booklet finds no fault exactly when it keeps those rules. Each fault that it

@@ -34,6 +34,8 @@ Options is cli.Cli { flip as "--flip", command as "COMMAND" }
 SheetOptions is cli.Cli { is_old as "--old" }
 
 fn Options.stock(self) -> Stock {
+  claim (result == :folded_only) == not @loose_center
+
   if @loose_center { :loose_center_allowed } else { :folded_only }
 }
 
@@ -44,6 +46,16 @@ fn read_pages(command: Command) -> List<Page> {
 }
 
 fn run(options: Options, order: Order) -> Text {
+  // Unless you ask for the old version, the sheets that are listed are the ones that the proofs are
+  // about, on your stock and for your printer.
+  claim if options.command is :sheets(_, sheets) and not sheets.is_old {
+    result == report.describe_sheets(
+      order,
+      imposition.impose(order, options.stock(), options.flip),
+      options.flip,
+    )
+  }
+
   flip = options.flip
   match options.command {
     :sheets(_, sheets) => {
@@ -64,6 +76,16 @@ fn run(options: Options, order: Order) -> Text {
 }
 
 fn main() -> u8 {
+  // A run that succeeds has printed its report on the pages that it read, and nothing else.
+  claim before run(options, order) {
+    last cli.read<Options>(_, _, _, _, _) returned given
+      and identical(given, options)
+      and last read_pages returned pages
+      and order.pages == pages
+  }
+
+  claim if result == 0 { last run returned text and io.printed() == text.bytes }
+
   options = cli.read<Options>("booklet") catch e { return cli.report(e) }
   pages = read_pages(options.command) catch e {
     return match e {

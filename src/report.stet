@@ -4,7 +4,8 @@ import unicode
 import ./comparison { Place, Stop, View }
 import ./faults
 import ./order { Conflict, Order, Page }
-import ./paper { Flip, Panel, PrintJob }
+import ./paper { Flip, Panel, PrintJob, Side }
+import ./rules
 
 // A title that says "(upside down)" is put in quotes, so that nobody takes it for an instruction.
 fn title_text(title: Str) -> Text {
@@ -79,6 +80,11 @@ table edge_name(flip: Flip) -> Str {
 }
 
 fn instructions(job: PrintJob, flip: Flip) -> Text {
+  claim result.starts_with(match flip {
+    :short_edge => "Print on both sides, in landscape, flipping on the short edge."
+    :long_edge => "Print on both sides, in landscape, flipping on the long edge."
+  })
+
   var text = "Print on both sides, in landscape, flipping on the {edge_name(flip)}.\n"
   text.add("Fold each sheet with its front outward, and nest them with sheet 1 outermost.\n")
   if job.loose_sheet is not none {
@@ -90,13 +96,52 @@ fn instructions(job: PrintJob, flip: Flip) -> Text {
   text
 }
 
-pub fn describe_sheets(order: Order, job: PrintJob, flip: Flip) -> Text {
-  pages = order.pages
+spec fn is_side_row(row: [Text], number: Int, name: Str, side: Side) -> Bool {
+  row.size == 4
+    and row[0] == signed_decimal(number)
+    and row[1] == name
+    and reads_as(row[2], side.left)
+    and reads_as(row[3], side.right)
+}
+
+spec fn is_loose_row(row: [Text], name: Str, panel: Panel) -> Bool {
+  row.size == 3 and row[0] == "loose" and row[1] == name and reads_as(row[2], panel)
+}
+
+// Whoever prints from these rows gets this job: each side of each sheet is there, and nothing else.
+pub spec fn lists_job(rows: [List<Text>], job: PrintJob) -> Bool {
+  end = 1 + 2 * job.sheets.size
+  rows.size == (if job.loose_sheet is none { end } else { end + 2 })
+    and rows[0] == ["Sheet", "Side", "Left", "Right"]
+    and every index, sheet in job.sheets {
+      is_side_row(rows[2 * index + 1], index + 1, "front", sheet.front)
+        and is_side_row(rows[2 * index + 2], index + 1, "back", sheet.back)
+    }
+    and if job.loose_sheet is some(loose) {
+      is_loose_row(rows[end], "front", loose.front)
+        and is_loose_row(rows[end + 1], "back", loose.back)
+    }
+}
+
+fn side_row(pages: [Page], number: Int, name: Str, side: Side) -> List<Text> {
+  claim is_side_row(result, number, name, side)
+
+  ["{number}", name, panel_name(pages, side.left), panel_name(pages, side.right)]
+}
+
+fn sheet_rows(pages: [Page], job: PrintJob) -> List<List<Text>> {
+  claim lists_job(result, job)
+
   var rows: List<List<Text>> = [["Sheet", "Side", "Left", "Right"]]
   for index, sheet in job.sheets {
-    for (name, side) in [("front", sheet.front), ("back", sheet.back)] {
-      rows.push(["{index + 1}", name, panel_name(pages, side.left), panel_name(pages, side.right)])
+    invariant rows.size == 1 + 2 * index and rows[0] == ["Sheet", "Side", "Left", "Right"]
+    invariant every done in 0..index {
+      is_side_row(rows[2 * done + 1], done + 1, "front", job.sheets[done].front)
+        and is_side_row(rows[2 * done + 2], done + 1, "back", job.sheets[done].back)
     }
+
+    rows.push(side_row(pages, index + 1, "front", sheet.front))
+    rows.push(side_row(pages, index + 1, "back", sheet.back))
   }
 
   if job.loose_sheet is some(loose) {
@@ -104,8 +149,20 @@ pub fn describe_sheets(order: Order, job: PrintJob, flip: Flip) -> Text {
     rows.push(["loose", "back", panel_name(pages, loose.back)])
   }
 
+  rows
+}
+
+pub fn describe_sheets(order: Order, job: PrintJob, flip: Flip) -> Text {
+  // The table and the instructions are for the very job and flip that the last line judges.
+  claim result.starts_with(
+    unicode.format_table(sheet_rows(order.pages, job), []).bytes
+      + "\n"
+      + instructions(job, flip).bytes
+  )
+  claim result.ends_with("keeps every rule.\n") == rules.are_kept(order.pages, job.fold(flip))
+
   checked = verdict("The folded booklet", order, job.fold(flip))
-  "{unicode.format_table(rows, [])}\n{instructions(job, flip)}\n{checked}"
+  "{unicode.format_table(sheet_rows(order.pages, job), [])}\n{instructions(job, flip)}\n{checked}"
 }
 
 fn place_name(place: Place) -> Text {
@@ -143,11 +200,17 @@ fn summary(stops: [Stop]) -> Text {
 }
 
 fn verdict(subject: Str, order: Order, booklet: [Panel]) -> Text {
+  claim result.ends_with(".\n") == rules.are_kept(order.pages, booklet)
+  claim if rules.are_kept(order.pages, booklet) { result == subject.bytes + " keeps every rule.\n" }
+  claim result.size >= 2
+
   found = faults.find(order, booklet)
   if found.is_empty() { return "{subject} keeps every rule.\n" }
 
   var text = "{subject} has {found.size.with_noun("fault", "faults")}:\n"
   for fault in found {
+    invariant text.size >= 2 and text[text.size - 2] != '.'
+
     text.add("  {page_name(order.pages, fault.page)} {fault.kind.complaint}\n")
   }
 
