@@ -1,5 +1,6 @@
 // These tests run the real main on a simulated machine.
 import server/scenarios { CommandResult, run_command, start_command }
+import ./print_shop { make_booklet }
 
 const service: Str = embed "../samples/service.txt"
 
@@ -181,5 +182,101 @@ test "compare shows the spread that a loose sheet saves" with scenarios {
   with_tool(() => {
     input = "page A\npage B\npage C\npage D\npage E\npage F"
     expect run_command("compare --loose-center -", input: input) == printed(expected)
+  })
+}
+
+// The rest of these tests judge generated lists by the printed text alone.
+
+table Title | typed: Str            | shown: Str {
+  plain     | "Hymn"                | "Hymn"
+  accented  | "Zoë, 1941–2026"      | "Zoë, 1941–2026"
+  wide      | "追悼"                | "追悼"
+  blank     | "(blank)"             | "(blank)"
+  numbered  | "[1] Psalm"           | "[1] Psalm"
+  turned    | "Photo (upside down)" | `"Photo (upside down)"`
+  verdict   | "keeps every rule."   | "keeps every rule."
+}
+
+type Item = single(Title) | pair(Title, Title)
+type Items = List<Item> where it.size <= 40
+
+data Request { front: Title, inside: Items, back: Title, allows_loose: Bool, is_long_edge: Bool }
+
+fn Request.lines(self) -> List<(Str, Title)> {
+  var lines: List<(Str, Title)> = [("page", @front)]
+  for item in @inside {
+    match item {
+      :single(title) => lines.push(("page", title))
+      :pair(left, right) => lines.extend([("page", left), ("facing", right)])
+    }
+  }
+
+  lines + [("page", @back)]
+}
+
+fn Request.page_names(self) -> List<Text> {
+  lines = @lines()
+  List.filled_by(lines.size, at => "[{at + 1}] {lines[at].1.shown}")
+}
+
+fn Request.output_of(self, command: Str) -> Text {
+  loose = if @allows_loose { "--loose-center " } else { "" }
+  flip = if @is_long_edge { "long-edge" } else { "short-edge" }
+  input = @lines().map(((word, title)) => "{word} {title.typed}\n").join("")
+  ran = run_command("{command} {loose}--flip {flip} -", input: input)
+  expect ran.exit_code == 0 and ran.stderr == ""
+  ran.stdout
+}
+
+// Returns the complaints that a person with the list in hand would have about covers and pairs.
+fn Request.complaints(self, booklet: [Text]) -> List<Text> {
+  names = @page_names()
+  spreads = booklet[1..booklet.size - 1].chunks(2)
+  var complaints = List<Text>()
+  for at, (word, _) in @lines() {
+    if word == "facing" and not spreads.any(spread => spread == names[at - 1..at + 1]) {
+      complaints.push("{names[at]} doesn't face the page before it")
+    }
+  }
+
+  for (cover, outside) in [(0, 0), (names.size - 1, booklet.size - 1)] {
+    if booklet[outside] != names[cover] {
+      complaints.push("{names[cover]} is a cover, but isn't on the outside")
+    }
+  }
+
+  complaints
+}
+
+fn expected_verdict(subject: Str, complaints: [Text]) -> Text {
+  if complaints.is_empty() { return "{subject} keeps every rule.\n" }
+  listed = complaints.map(complaint => "  {complaint}\n").join("")
+  "{subject} has {complaints.size.with_noun("fault")}:\n{listed}"
+}
+
+test "a booklet made from the printed table keeps every rule" (request: Request) with scenarios {
+  with_tool(() => {
+    plan = request.output_of("sheets")
+    booklet = make_booklet(plan)
+    expect booklet.filter(cell => cell != "(blank)") == request.page_names()
+    expect request.complaints(booklet) == []
+    expect plan.ends_with("\n\nThe folded booklet keeps every rule.\n")
+    expect plan.contains("flipping on the long edge") == request.is_long_edge
+    expect plan.contains("flipping on the short edge") != request.is_long_edge
+    expect request.allows_loose or not plan.contains("loose")
+  })
+}
+
+test "the old version's table has the faults that are listed under it" (request: Request)
+    with scenarios {
+  with_tool(() => {
+    plan = request.output_of("sheets --old")
+    booklet = make_booklet(plan)
+    var expected = request.page_names()
+    while expected.size % 4 != 0 { expected.push("(blank)") }
+    expect booklet == expected
+    expect plan.ends_with(
+      "\n\n" + expected_verdict("The folded booklet", request.complaints(booklet))
+    )
   })
 }

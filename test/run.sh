@@ -16,6 +16,20 @@ grep -q '^1  *front  *\[150002\] Back  *\[1\] Front$' sheets
 grep -q '^loose  *front' sheets
 grep -qx 'The folded booklet keeps every rule.' sheets
 
+# Fold the printed rows, and read the whole booklet.
+awk -F '  +' '
+  $1 ~ /^[0-9]+$/ && $2 == "front" { at[200002 - 2 * ($1 - 1)] = $3; at[2 * $1 - 1] = $4 }
+  $1 ~ /^[0-9]+$/ && $2 == "back" { at[2 * $1] = $3; at[200003 - 2 * $1] = $4 }
+  $1 == "loose" && $2 == "front" { at[100001] = $3 }
+  $1 == "loose" && $2 == "back" { at[100002] = $3 }
+  END { for (position = 1; position <= 200002; position++) print at[position] }
+' sheets > folded
+awk 'BEGIN {
+  print "[1] Front"
+  for (n = 2; n < 150002; n += 3) printf "(blank)\n[%d] Reading\n[%d] Words\n[%d] Music\n", n, n + 1, n + 2
+  print "[150002] Back"
+}' | cmp - folded
+
 # The old version parts every second pair, and buries the back cover.
 "$PROGRAM" compare --flip long-edge - < pages.txt > compared
 grep -qx 'The old version has 25,001 faults:' compared
