@@ -87,7 +87,8 @@ gives an answer.
 - The check of a folded booklet finds no fault exactly when it keeps those rules. Each fault that it
   names is real, none is left out, and none is named twice unless its page is there twice.
 - The comparison visits each cover and spread once, in order, shows what each booklet has there, and
-  marks every place that looks different and no other.
+  marks every place that looks different and no other. A place's rows have a star exactly if it differs,
+  and name what each version has there.
 
 ## What's only tested or checked
 - The proofs take the program's fold as what paper does. It's tested on sheets worked out by hand,

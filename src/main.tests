@@ -1,6 +1,6 @@
 // These tests run the real main on a simulated machine.
 import server/scenarios { CommandResult, run_command, start_command }
-import ./print_shop { make_booklet }
+import ./print_shop { make_booklet, table_of }
 
 const service: Str = embed "../samples/service.txt"
 
@@ -278,5 +278,49 @@ test "the old version's table has the faults that are listed under it" (request:
     expect plan.ends_with(
       "\n\n" + expected_verdict("The folded booklet", request.complaints(booklet))
     )
+  })
+}
+
+// Returns the covers and the spreads of a booklet, each under its name in the comparison.
+fn views_of(booklet: [Text]) -> Map<Text, List<Text>> {
+  var views = Map<Text, List<Text>>()
+  views["Front cover"] = [booklet[0]]
+  for index, spread in booklet[1..booklet.size - 1].chunks(2).list() {
+    views["Spread {index + 1}"] = copy spread
+  }
+
+  views["Back cover"] = [booklet[booklet.size - 1]]
+  views
+}
+
+test "compare stars just the places where the two printed booklets differ" (request: Request)
+    with scenarios {
+  with_tool(() => {
+    old_booklet = make_booklet(request.output_of("sheets --old"))
+    old_views = views_of(old_booklet)
+    new_views = views_of(make_booklet(request.output_of("sheets")))
+    var rows = List<List<Text>>(), stars = 0
+    for place in (if old_views.size > new_views.size { old_views } else { new_views }).keys() {
+      old_view = old_views.get(place) else ["(no such spread)"]
+      new_view = new_views.get(place) else ["(no such spread)"]
+      if old_view == new_view {
+        rows.push([place, "both"] + old_view)
+      } else {
+        rows.extend([["* {place}", "old"] + old_view, ["new"] + new_view])
+        stars += 1
+      }
+    }
+
+    summary = if stars == 0 {
+      "no difference"
+    } else {
+      "something different in {stars.with_noun("place")}, marked *"
+    }
+
+    old_verdict = expected_verdict("The old version", request.complaints(old_booklet))
+    compared = request.output_of("compare")
+    expect table_of(compared) == rows
+    expect compared.cut_text("\n\n").1
+      == "A mourner would see {summary}.\n{old_verdict}The new version keeps every rule.\n"
   })
 }

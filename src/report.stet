@@ -173,7 +173,18 @@ fn place_name(place: Place) -> Text {
   }
 }
 
+spec fn lists_view(cells: [Text], view: View) -> Bool {
+  match view {
+    :cover(panel) => cells.size == 1 and reads_as(cells[0], panel)
+    :spread(left, right) =>
+      cells.size == 2 and reads_as(cells[0], left) and reads_as(cells[1], right)
+    :absent => cells == ["(no such spread)"]
+  }
+}
+
 fn view_cells(pages: [Page], view: View) -> List<Text> {
+  claim lists_view(result, view)
+
   match view {
     :cover(panel) => [panel_name(pages, panel)]
     :spread(left, right) => [panel_name(pages, left), panel_name(pages, right)]
@@ -181,7 +192,23 @@ fn view_cells(pages: [Page], view: View) -> List<Text> {
   }
 }
 
+spec fn is_view_row(row: [Text], version: Str, view: View) -> Bool {
+  row.size >= 2 and row[1] == version and lists_view(row[2..], view)
+}
+
 fn stop_rows(pages: [Page], stop: Stop) -> List<List<Text>> {
+  // A place has a star exactly if its views differ, and each view is listed under its own version.
+  claim if stop.old_view == stop.new_view {
+    result.size == 1
+      and is_view_row(result[0], "both", stop.new_view)
+      and result[0][0].starts_with(" ")
+  } else {
+    result.size == 2
+      and is_view_row(result[0], "old", stop.old_view)
+      and is_view_row(result[1], "new", stop.new_view)
+      and result[0][0].starts_with("*")
+  }
+
   place = place_name(stop.place)
   if not stop.differs() {
     return [["  {place}", "both"] + view_cells(pages, stop.new_view)]
