@@ -82,8 +82,9 @@ gives an answer.
 - The rows of the table that `sheets` prints are those very sheets, side by side in order. Each cell
   has its page's number, and ends in "(upside down)" only if it's to be drawn so, whatever the title.
   The instructions name your flip, and "keeps every rule" is said exactly when the listed sheets do.
-- A list of pages is refused only if no booklet of any size could keep those rules. The refusal
-  holds each of the list's conflicts once, and nothing else. Any one of them rules out every booklet.
+- A list of pages is refused only if no booklet of any size could keep those rules, and then the exit
+  code is 1 and no report is printed. The refusal holds each of the list's conflicts once, and nothing
+  else. Any one of them rules out every booklet.
 - The check of a folded booklet finds no fault exactly when it keeps those rules. Each fault that it
   names is real, none is left out, and none is named twice unless its page is there twice.
 - The comparison visits each cover and spread once, in order, shows what each booklet has there, and

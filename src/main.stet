@@ -3,7 +3,7 @@ import cli
 import io
 import ./imposition
 import ./old_module
-import ./order { Order, Page }
+import ./order { Order, Page, is_free_of_conflict }
 import ./padding { Stock }
 import ./page_list
 import ./paper { Flip }
@@ -85,6 +85,11 @@ fn main() -> u8 {
   }
 
   claim if result == 0 { last run returned text and io.printed() == text.bytes }
+
+  // A list that was read is refused exactly if it has a conflict, and then it gets no report.
+  claim (result == exit_refused)
+    == (last read_pages returned pages and not is_free_of_conflict(pages))
+  claim if result == exit_refused { io.write_stdout never called }
 
   options = cli.read<Options>("booklet") catch e { return cli.report(e) }
   pages = read_pages(options.command) catch e {

@@ -89,6 +89,47 @@ test "a refusal names each conflict, and prints no sheets" with scenarios {
   })
 }
 
+// Bit n of `marks` is set if the page at index n is marked as facing.
+fn expected_refusal(page_count: Int, marks: Int) -> List<Text> {
+  names = List.filled_by(page_count, at => "[{at + 1}] P")
+  var lines = List<Text>()
+  for at, name in names {
+    if (marks >> at) % 2 == 0 { continue }
+    if at == 0 {
+      lines.push("the front cover, {name}, has no page before it to face")
+    }
+
+    if at == 1 { lines.push("{name} can't face the front cover, {names[0]}") }
+    if at > 0 and at + 1 < page_count and (marks >> (at + 1)) % 2 == 1 {
+      lines.push("{name} can't face both {names[at - 1]} and {names[at + 1]}")
+    }
+
+    if at == page_count - 1 {
+      lines.push("{names[at - 1]} can't face the back cover, {name}")
+    }
+  }
+
+  lines.map(line => "refused: {line}")
+}
+
+test "each command names every conflict of any list of up to 6 pages" with scenarios {
+  command = each("sheets -", "sheets --old -", "compare -")
+  page_count = each(2..=6)
+  with_tool(() => {
+    for marks in 0..1 << page_count {
+      lines =
+        List.filled_by(page_count, at => if (marks >> at) % 2 == 1 { "facing P" } else { "page P" })
+      ran = run_command(command, input: lines.join("\n"))
+      expected = expected_refusal(page_count, marks)
+      if expected.is_empty() {
+        expect ran.exit_code == 0 and ran.stderr == ""
+      } else {
+        expect ran == failed(1, expected)
+      }
+    }
+  })
+}
+
 test "bad input exits with 2" with scenarios {
   with_tool(() => {
     expect run_command("sheets -", input: "page A\nB")
