@@ -73,7 +73,8 @@ inside the covers, it opens on an empty spread.
 
 ## What's proved
 These hold for any number of pages, either flip, and with or without a loose sheet, whenever the code
-gives an answer.
+gives an answer. Finding conflicts, making the new sheets and comparing two booklets are proved to
+give one, memory allowing.
 - Once folded, the new version's sheets show every page exactly once, upright and in order, with the
   covers outside and each facing pair on one spread.
 - There is always a folded sheet, and never a loose one unless you allowed it.
@@ -96,6 +97,6 @@ gives an answer.
   and hasn't been tried against a real printer.
 - Which arrangement of blanks is best, by preferences 2 and 4 above. That's tested against a full
   search for every list of up to 16 pages, and against a quicker one for generated lists of up to 210.
-- Also only tested: that the code always gives an answer,
+- Also only tested: that the rest of the code always gives an answer,
   reading the list and the options, the printed words, and the C module.
 - Each run checks that the C module, which runs in a sandbox, names no page beyond your last.

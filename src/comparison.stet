@@ -76,6 +76,9 @@ pub fn compare(old_booklet: [Panel], new_booklet: [Panel]) -> List<Stop> {
   claim result[0].place == :front_cover and result[result.size - 1].place == :back_cover
   claim every number in 1..result.size - 1 { result[number].place == :spread(number) }
 
+  claim never panics
+  claim terminates
+
   last_index = max(old_booklet.size, new_booklet.size) / 2
   stops = List.filled_by(last_index + 1, index => {
     place = place_at(index, last_index)

@@ -58,6 +58,10 @@ pub fn impose(order: Order, stock: Stock, flip: Flip) -> PrintJob {
   claim result.sheets.size >= 1
   claim if stock == :folded_only { result.loose_sheet is none }
 
+  // An order that wasn't refused always gets its sheets.
+  claim never panics
+  claim terminates
+
   assign(padding.pad(order, stock), flip)
 }
 

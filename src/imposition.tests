@@ -21,7 +21,6 @@ test "where no blank is needed, the sheets are the same as the old module's" {
   expect assign(booklet, flip) == old_module.impose(page_count, flip)
 }
 
-// The claims only cover calls that return, so this looks for one that doesn't.
 test "every order gets its sheets" (is_pair: List<Bool>, stock: Stock, flip: Flip) {
   inside = is_pair.map(pair => if pair { "<>" } else { "." }).join("")
   order = Order(pages_of(".{inside}."))

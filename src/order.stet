@@ -86,6 +86,9 @@ pub fn Order.new(pages: [Page]) -> Order {
     not conflicts.is_empty() and are_the_conflicts(pages, conflicts)
   }
 
+  claim never panics
+  claim terminates
+
   conflicts = find_conflicts(pages)
   if not conflicts.is_empty() { fail Refusal { conflicts } }
   Order { pages }

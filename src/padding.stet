@@ -151,6 +151,7 @@ pub fn pad(order: Order, stock: Stock) -> List<Panel> {
   spec filled = booklet.size
   prove booklet.size < least
   while not stock.can_make(booklet.size + 1) {
+    decreases least - booklet.size
     invariant keeps_rules_so_far(order.pages, booklet, order.back_cover())
     invariant booklet.size < least
     invariant filled <= booklet.size and booklet.size / 4 == filled / 4

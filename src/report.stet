@@ -3,7 +3,7 @@ import printf
 import unicode
 import ./comparison { Place, Stop, View }
 import ./faults
-import ./order { Conflict, Order, Page }
+import ./order { Conflict, Order, Page, has_conflict }
 import ./paper { Flip, Panel, PrintJob, Side }
 import ./rules
 
@@ -60,6 +60,9 @@ pub proof fn a_cell_reads_one_way(cell: Str, one: Panel, other: Panel) {
 }
 
 pub fn describe_conflict(pages: [Page], conflict: Conflict) -> Text {
+  proved require has_conflict(pages, conflict)
+  claim never panics
+
   match conflict {
     :too_few_pages => "a booklet needs a page for each of its two covers"
     :front_cover_faces(0) => "the front cover, {page_name(pages, 0)}, has no page before it to face"
