@@ -110,6 +110,7 @@ spec fn keeps_rules_so_far(pages: [Page], booklet: [Panel], next_page: Size) -> 
 // Returns the pages in reading order, with blanks among them.
 pub fn pad(order: Order, stock: Stock) -> List<Panel> {
   claim rules.are_kept(order.pages, result)
+  claim rules.has_no_early_empty_spread(result)
   claim stock.can_make(result.size)
 
   // No booklet that keeps the rules on this stock is shorter.

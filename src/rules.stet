@@ -53,6 +53,13 @@ pub spec fn has_facing_pages_together(pages: [Page], booklet: [Panel]) -> Bool {
   }
 }
 
+// Only the last spread may be empty, so that nobody closes the booklet with more to read.
+pub spec fn has_no_early_empty_spread(booklet: [Panel]) -> Bool {
+  every spread in 1..booklet.size / 2 - 1 {
+    booklet[2 * spread - 1] != :blank or booklet[2 * spread] != :blank
+  }
+}
+
 // What each fault says of a booklet.
 pub spec fn has_fault(pages: [Page], booklet: [Panel], fault: Fault) -> Bool {
   page = fault.page
