@@ -28,3 +28,4 @@
 - `compare` counts spreads from the front, and always sets back cover beside back cover.
 - Pages are told apart by their place in the list, so titles may repeat.
 - A title that contains "(upside down)" is printed in quotes, since there it isn't an instruction.
+- Any of Unicode's line breaks ends a line of the list, including a form feed and a vertical tab.

@@ -11,6 +11,18 @@ pub table Mistake | message: LogLine {
   no_title        | "the page needs a title"
 }
 
+// Word processors end lines with these. If one were missed, the page after it would be lost in a
+// title or a comment. CR LF has to come before CR.
+const other_line_breaks: List<Text> = [
+  "\r\n",
+  "\r",
+  "\x0b",
+  "\x0c",
+  "\u{85}",
+  "\u{2028}",
+  "\u{2029}",
+]
+
 // Returns none for a comment or an empty line.
 fn parse_line(bytes: [u8]) -> Page? {
   text = bytes.utf8() else fail Mistake.not_utf8
@@ -27,8 +39,9 @@ fn parse_line(bytes: [u8]) -> Page? {
 pub fn parse(input: [u8]) -> List<Page> {
   without_mark = input.strip_prefix("\u{feff}") else input
 
-  // A lone CR ends a line too, or the pages after it would be lost in one title.
-  lines = without_mark.replace("\r\n", "\n").replace("\r", "\n")
+  var lines = copy without_mark
+  for line_break in other_line_breaks { lines = lines.replace(line_break, "\n") }
+
   var pages = List<Page>()
   for index, line in lines.split('\n').list() {
     parsed = parse_line(line) catch mistake { fail BadLine { line_number: index + 1, mistake } }

@@ -4,6 +4,12 @@ expect parse("page A\r\n\r\npages B") fails BadLine { line_number: 3, mistake: :
 expect parse("facing \u{a0}") fails BadLine { line_number: 1, mistake: :no_title }
 expect parse(concat(["page Ren", [0xe9]])) fails BadLine { line_number: 1, mistake: :not_utf8 }
 
+test "no kind of line break hides a page in a title or a comment" {
+  line_break = each("\r", "\x0b", "\x0c", "\u{85}", "\u{2028}", "\u{2029}")
+  expect parse(["page A", "page B", "# A note", "page C"].join(line_break)).map(page => page.title)
+    == ["A", "B", "C"]
+}
+
 table Title | text: Str {
   plain     | "The Lord's Prayer"
   accented  | "Zoë, 1941–2026"
