@@ -85,8 +85,10 @@ pub fn compare(old_booklet: [Panel], new_booklet: [Panel]) -> List<Stop> {
     Stop { place, old_view: view_at(old_booklet, place), new_view: view_at(new_booklet, place) }
   })
 
-  // The last spread shows any difference in thickness, and some stop shows each panel.
+  // The last spread shows any difference in thickness.
   prove if old_booklet.size != new_booklet.size { stops[last_index - 1].differs() }
+
+  // Otherwise some stop shows each panel.
   prove if old_booklet.size == new_booklet.size {
     every at in 0..old_booklet.size {
       if old_booklet[at] != new_booklet[at] { stops[(at + 1) / 2].differs() }

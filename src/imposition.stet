@@ -74,8 +74,4 @@ pub proof fn none_uses_less_paper(order: Order, stock: Stock, flip: Flip, rival:
   require rules.are_kept(order.pages, rival.fold(flip))
 
   claim half_sheets(impose(order, stock, flip)) <= half_sheets(rival)
-
-  booklet = rival.fold(flip)
-  prove booklet.size == 2 * half_sheets(rival)
-  prove padding.pad(order, stock).size <= booklet.size
 }

@@ -32,7 +32,6 @@ fn find_runs(order: Order) -> List<Run> {
   var runs = List<Run>(), start = 1
   for page in 1..order.pages.size {
     invariant 1 <= start <= page
-    invariant page < order.pages.size or start == page
     invariant every run in runs { run.is_between_pairs(order) }
     invariant every earlier in start..page {
       not order.pages[earlier].faces_previous and not order.faces_next(earlier)
@@ -132,6 +131,8 @@ pub fn pad(order: Order, stock: Stock) -> List<Panel> {
 
     invariant booklet.last() != :blank
     invariant every at in 1..booklet.size { booklet[at - 1] != :blank or booklet[at] != :blank }
+
+    // What's placed, and the least that the rest can take, fit on the least paper.
     invariant every stretched: Run? {
       if wastes_no_paper(after_blanks, stretched, order, stock) {
         booklet.size - 1 + panels_from(order.pages, page - 1)
@@ -146,6 +147,7 @@ pub fn pad(order: Order, stock: Stock) -> List<Panel> {
     booklet.push(:upright(page))
   }
 
+  // The last blanks only fill up the least paper that will do, and there are at most three.
   spec needed = panels_from(order.pages, 0)
   spec least = if stock.can_make(needed) { needed } else { needed + 2 }
   prove needed % 2 == 0 and stock.can_make(least)

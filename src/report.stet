@@ -19,14 +19,7 @@ fn title_text(title: Str) -> Text {
 fn page_name(pages: [Page], page: Size) -> Text {
   claim reads_as(result, :upright(page))
 
-  title = title_text(pages[page].title)
-  name = "[{page + 1}] {title}"
-  prove name[name.size - title.size - 2] == ']'
-  prove if title.size >= 13 {
-    name.bytes[name.size - 13..] == title.bytes[title.size - 13..]
-  }
-
-  name
+  "[{page + 1}] {title_text(pages[page].title)}"
 }
 
 // How a reader takes a cell: by the number at its start and the words at its end.
@@ -137,12 +130,6 @@ fn sheet_rows(pages: [Page], job: PrintJob) -> List<List<Text>> {
 
   var rows: List<List<Text>> = [["Sheet", "Side", "Left", "Right"]]
   for index, sheet in job.sheets {
-    invariant rows.size == 1 + 2 * index and rows[0] == ["Sheet", "Side", "Left", "Right"]
-    invariant every done in 0..index {
-      is_side_row(rows[2 * done + 1], done + 1, "front", job.sheets[done].front)
-        and is_side_row(rows[2 * done + 2], done + 1, "back", job.sheets[done].back)
-    }
-
     rows.push(side_row(pages, index + 1, "front", sheet.front))
     rows.push(side_row(pages, index + 1, "back", sheet.back))
   }
