@@ -68,35 +68,42 @@ Of the booklets that keep the rules, the new version prefers, in this order:
 3. an empty spread that comes last
 4. the most blanks on the insides of the covers
 
-So `page, page, facing, page, page` gives `1 2 3 4 _ _ _ 5`. Although `1 _ _ 2 3 4 _ 5` has more blanks
-inside the covers, it opens on an empty spread.
+So `page, page, facing, page, page` gives `1 2 3 4 _ _ _ 5`. Although `1 _ _ 2 3 4 _ 5` has more
+blanks inside the covers, it opens on an empty spread.
 
 ## What's proved
 These hold for any number of pages, either flip, and with or without a loose sheet, whenever the code
-gives an answer. Finding conflicts, making the new sheets and comparing two booklets are proved to
-give one, memory allowing.
-- Once folded, the new version's sheets show every page exactly once, upright and in order, with the
-  covers outside and each facing pair on one spread.
-- There is always a folded sheet, and never a loose one unless you allowed it.
-- Within that, no sheets that keep those rules use less paper. A loose sheet counts as half.
-- No spread is empty, except perhaps the last.
-- The rows of the table that `sheets` prints are those very sheets, side by side in order. Each cell
-  has its page's number, and ends in "(upside down)" only if it's to be drawn so, whatever the title.
-  The instructions name your flip, and "keeps every rule" is said exactly when the listed sheets do.
-- A list of pages is refused only if no booklet of any size could keep those rules, and then the exit
-  code is 1 and no report is printed. The refusal holds each of the list's conflicts once, and nothing
-  else. Any one of them rules out every booklet.
-- The check of a folded booklet finds no fault exactly when it keeps those rules. Each fault that it
-  names is real, none is left out, and none is named twice unless its page is there twice.
-- The comparison visits each cover and spread once, in order, shows what each booklet has there, and
-  marks every place that looks different and no other. A place's rows have a star exactly if it differs,
-  and name what each version has there.
+gives an answer. Finding conflicts, making the new sheets and comparing two booklets are also proved
+to give one, memory allowing.
+- **The booklet.** Once folded, the new version's sheets show every page exactly once, upright and in
+  order, with the covers outside and each facing pair on one spread. Only the last spread can be
+  empty. The proofs take the program's fold as what paper does.
+- **The paper.** There is always a folded sheet, and never a loose one unless you allowed it. Within
+  that, no sheets that keep those rules use less paper. A loose sheet counts as half.
+- **The table.** The rows that `sheets` prints are those very sheets, for the pages that it read.
+  Whatever the titles, a page's cell starts with its number, and ends in "(upside down)" exactly if
+  it's to be drawn so. The first instruction names your flip, and the report ends in "keeps every
+  rule" exactly when the listed sheets do. The proof stops at the cells: lining them up, their titles
+  and the other instructions are only tested.
+- **A refusal.** A list is refused only if no booklet of any size could keep the rules, and then the
+  exit code is 1 and no report is printed. Each of the list's conflicts is found once, and nothing
+  else is. Any one of them rules out every booklet. Printing them is only tested.
+- **The check.** It finds no fault in a folded booklet exactly when that keeps the rules. Each fault
+  that it finds is real, none is left out, and none is counted twice unless its page is there twice.
+  Printing them is only tested.
+- **The comparison.** It visits each cover and spread once, in order. The rows for a place have what
+  each booklet has there, and a star exactly if they differ. That `compare` is given the two versions'
+  booklets, and prints all those rows with the right labels and count, is only tested.
 
 ## What's only tested or checked
-- The proofs take the program's fold as what paper does. It's tested on sheets worked out by hand,
-  and hasn't been tried against a real printer.
-- Which arrangement of blanks is best, by preferences 2 and 4 above. That's tested against a full
-  search for every list of up to 16 pages, and against a quicker one for generated lists of up to 210.
-- Also only tested: that the rest of the code always gives an answer,
-  reading the list and the options, the printed words, and the C module.
+- The fold is tested on sheets worked out by hand, and against a separate model that moves the paper
+  about. Neither has been tried against a real printer.
+- For generated lists, that model makes each version's booklet from the printed text alone. The tests
+  check it against the list, the faults that are printed, and all that `compare` prints. A script
+  also folds the printed table for 150,002 pages.
+- The printed conflicts are tested for every list of 2 to 6 pages.
+- Preferences 2 and 4 for blanks are tested against a full search for every list of up to 16 pages,
+  and against a quicker search for generated lists of up to 210.
+- Also only tested: reading the list and the options, the wording, the C module, and that the rest of
+  the code always gives an answer.
 - Each run checks that the C module, which runs in a sandbox, names no page beyond your last.
