@@ -1,6 +1,7 @@
 // These tests run the real main on a simulated machine.
 import server/scenarios { CommandResult, run_command, start_command }
 import ./print_shop { make_booklet, table_of }
+import ./screen { displayed }
 
 const service: Str = embed "../samples/service.txt"
 
@@ -155,6 +156,14 @@ test "a title can't pass for the instruction to draw its page upside down" with 
       == `1      back   [2] "B (upside down)"  [3] "(upside down)"`
     expect run_command("sheets --flip long-edge -", input: input).stdout.lines()[2]
       == `1      back   [3] "(upside down)" (upside down)  [2] "B (upside down)" (upside down)`
+  })
+}
+
+test "Hebrew titles are displayed on their own sides of the sheet" with scenarios {
+  with_tool(() => {
+    plan = run_command("sheets -", input: "page A\npage תהילים\nfacing קדיש\npage D").stdout
+    expect table_of(displayed(plan))[2]
+      == ["1", "back", "[2] {displayed("תהילים")}", "[3] {displayed("קדיש")}"]
   })
 }
 
