@@ -1,4 +1,8 @@
+import ./imposition
 import ./notation { pages_of, panels }
+import ./padding { Stock }
+import ./print_shop { table_of }
+import ./screen { displayed }
 
 // Neither version makes most of these faults, so no run of the command shows their words.
 test "a verdict says what is wrong with each page" {
@@ -12,4 +16,46 @@ test "a verdict says what is wrong with each page" {
       [4] Page 4 is missing
     """
   expect verdict("It", Order(pages_of(".<>..")), panels("1 3 2v 1 5 _")) == "{expected}\n"
+}
+
+// The rest of these tests make up titles, and judge the tables as they are displayed.
+
+table Piece | text: Str {
+  word      | "Hymn"
+  wide      | "追悼"
+  hebrew    | "קדיש"
+  ligature  | "\u{fb4f}"
+  arabic    | "الفاتحة"
+  syriac    | "ܫܠܡܐ"
+  thaana    | "ދުޢާ"
+  adlam     | "\u{1e900}\u{1e923}"
+  number    | " 23"
+  comma     | ","
+  opening   | "("
+  closing   | ")"
+}
+
+type Pieces = List<Piece> where 1 <= it.size <= 5
+
+// Five pages need blanks, or a loose sheet, so they give every kind of row.
+data Sample { titles: [Pieces; 5], stock: Stock, flip: Flip }
+
+fn Sample.pages(self) -> List<Page> {
+  @titles.map(pieces => Page { title: pieces.map(piece => piece.text).join("").trim() })
+}
+
+fn Sample.reports(self) -> List<Text> {
+  order = Order(@pages())
+  job = imposition.impose(order, @stock, @flip)
+  [
+    describe_sheets(order, job, @flip),
+    describe_comparison(order, panels("1 2 3 4 5 _ _ _"), job.fold(@flip)),
+  ]
+}
+
+test "no title moves anything into or out of another cell" (sample: Sample) {
+  for printed in sample.reports() {
+    expect table_of(displayed(printed))
+      == table_of(printed).map(row => row.map(cell => displayed(cell)))
+  }
 }
