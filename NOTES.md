@@ -29,3 +29,5 @@
 - Pages are told apart by their place in the list, so titles may repeat.
 - A title that contains "(upside down)" is printed in quotes, since there it isn't an instruction.
 - Any of Unicode's line breaks ends a line of the list, including a form feed and a vertical tab.
+- A title with Hebrew, Arabic or other right-to-left letters is followed by an invisible mark
+  (U+200E), so that it's displayed in its own column.

@@ -1,25 +1,17 @@
 // The words that the command prints.
-import printf
-import unicode
+import ./columns
 import ./comparison { Place, Stop, View }
 import ./faults
 import ./order { Conflict, Order, Page, has_conflict }
 import ./paper { Flip, Panel, PrintJob, Side }
 import ./rules
-
-// A title that says "(upside down)" is put in quotes, so that nobody takes it for an instruction.
-fn title_text(title: Str) -> Text {
-  claim not result.ends_with("(upside down)")
-
-  safe = printf.replace_control_chars(title)
-  if safe.contains("(upside down)") { "\"{safe}\"" } else { safe }
-}
+import ./titles
 
 // A page's number is its place in the list, so it's the same in both versions.
 fn page_name(pages: [Page], page: Size) -> Text {
   claim reads_as(result, :upright(page))
 
-  "[{page + 1}] {title_text(pages[page].title)}"
+  "[{page + 1}] {titles.for_print(pages[page].title)}"
 }
 
 // How a reader takes a cell: by the number at its start and the words at its end.
@@ -145,14 +137,12 @@ fn sheet_rows(pages: [Page], job: PrintJob) -> List<List<Text>> {
 pub fn describe_sheets(order: Order, job: PrintJob, flip: Flip) -> Text {
   // The table and the instructions are for the very job and flip that the last line judges.
   claim result.starts_with(
-    unicode.format_table(sheet_rows(order.pages, job), []).bytes
-      + "\n"
-      + instructions(job, flip).bytes
+    columns.line_up(sheet_rows(order.pages, job)).bytes + "\n" + instructions(job, flip).bytes
   )
   claim result.ends_with("keeps every rule.\n") == rules.are_kept(order.pages, job.fold(flip))
 
   checked = verdict("The folded booklet", order, job.fold(flip))
-  "{unicode.format_table(sheet_rows(order.pages, job), [])}\n{instructions(job, flip)}\n{checked}"
+  "{columns.line_up(sheet_rows(order.pages, job))}\n{instructions(job, flip)}\n{checked}"
 }
 
 fn place_name(place: Place) -> Text {
@@ -239,5 +229,5 @@ pub fn describe_comparison(order: Order, old_booklet: [Panel], new_booklet: [Pan
   rows = stops.flat_map(stop => stop_rows(order.pages, stop))
   verdicts =
     verdict("The old version", order, old_booklet) + verdict("The new version", order, new_booklet)
-  "{unicode.format_table(rows, [])}\n{summary(stops)}{verdicts}"
+  "{columns.line_up(rows)}\n{summary(stops)}{verdicts}"
 }
