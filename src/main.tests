@@ -159,6 +159,22 @@ test "a title can't pass for the instruction to draw its page upside down" with 
   })
 }
 
+test "a title that only looks like that instruction is quoted too" with scenarios {
+  title = each("B (upside\u{a0}down)", "B (upside down\u{200b})", "B (Upside Down)")
+  with_tool(() => {
+    plan = run_command("sheets -", input: "page A\npage {title}\npage C").stdout
+    cell = table_of(displayed(plan))[2][2]
+    expect cell.lower_ascii() == `[2] "b (upside down)"`
+  })
+}
+
+test "spaces in a title can't make it look like two cells" with scenarios {
+  with_tool(() => {
+    plan = run_command("sheets -", input: "page A\npage Hymn  [4] verses\npage C").stdout
+    expect table_of(plan)[2] == ["1", "back", "[2] Hymn [4] verses", "(blank)"]
+  })
+}
+
 test "Hebrew titles are displayed on their own sides of the sheet" with scenarios {
   with_tool(() => {
     plan = run_command("sheets -", input: "page A\npage תהילים\nfacing קדיש\npage D").stdout

@@ -22,6 +22,11 @@ fn end_of_run(chars: [Char], start: Size) -> Size {
   end
 }
 
+fn appearance(char: Char) -> Text {
+  if unicode.is_default_ignorable(char) { return "" }
+  if char.is_space() and char != '\n' { " " } else { "{char}" }
+}
+
 // Returns the visible characters from left to right. A real screen would also mirror a run's
 // brackets and keep each number's digits in order, but that moves nothing out of its cell.
 pub fn displayed(text: Str) -> Text {
@@ -32,7 +37,7 @@ pub fn displayed(text: Str) -> Text {
     at = end
   }
 
-  chars.filter(char => not unicode.is_default_ignorable(char)).map(char => "{char}").join("")
+  chars.map(appearance).join("")
 }
 
 // FriBidi gives these orders.
