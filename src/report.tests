@@ -33,6 +33,16 @@ table Piece | text: Str {
   comma     | ","
   opening   | "("
   closing   | ")"
+  space     | " "
+  no_break  | "\u{a0}"
+  em_space  | "\u{2003}"
+  invisible | "\u{200b}"
+  cell      | " [4] "
+  blank     | " (blank)"
+  turned    | " (upside down)"
+  capitals  | " (UPSIDE Down)"
+  upside    | " (upside"
+  down      | "down)"
 }
 
 type Pieces = List<Piece> where 1 <= it.size <= 5
@@ -42,6 +52,10 @@ data Sample { titles: [Pieces; 5], stock: Stock, flip: Flip }
 
 fn Sample.pages(self) -> List<Page> {
   @titles.map(pieces => Page { title: pieces.map(piece => piece.text).join("").trim() })
+}
+
+fn Sample.with_plain_titles(self) -> Sample {
+  Sample { ..self, titles: [[:word], [:word], [:word], [:word], [:word]] }
 }
 
 fn Sample.reports(self) -> List<Text> {
@@ -58,4 +72,16 @@ test "no title moves anything into or out of another cell" (sample: Sample) {
     expect table_of(displayed(printed))
       == table_of(printed).map(row => row.map(cell => displayed(cell)))
   }
+}
+
+// What a reader takes from a cell: its first word, which is the page's number, and the way up.
+fn readings(printed: Str) -> List<List<(Text, Bool)>> {
+  table_of(displayed(printed)).map(
+    row => row.map(cell => (Text(cell.cut(' ').0), cell.lower_ascii().ends_with("(upside down)")))
+  )
+}
+
+test "no title changes which page a reader finds where, or which way up" (sample: Sample) {
+  expect sample.reports().map(printed => readings(printed))
+    == sample.with_plain_titles().reports().map(printed => readings(printed))
 }
