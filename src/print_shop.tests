@@ -33,7 +33,7 @@ fn Ink.as_read(self) -> Text {
   if @is_upright or @cell == "(blank)" { @cell } else { "{@cell} (upside down)" }
 }
 
-// Splits the table at the top of a report into cells. No title may have two spaces in a row.
+// Splits the table at the top of a report into cells.
 pub fn table_of(printed: Str) -> List<List<Text>> {
   printed.cut_text("\n\n").0.lines().map(line => {
     line.split_text("  ").map(cell => Text(cell.trim())).filter(cell => not cell.is_empty())
