@@ -175,6 +175,14 @@ test "spaces in a title can't make it look like two cells" with scenarios {
   })
 }
 
+test "a pasted title isn't garbled by its tab or its direction marks" with scenarios {
+  title = each("Psalm\t23", "Psalm \u{200f}23", "\u{202a}Psalm 23\u{202c}")
+  with_tool(() => {
+    plan = run_command("sheets -", input: "page A\npage {title}\npage C").stdout
+    expect table_of(plan)[2][2] == "[2] Psalm 23"
+  })
+}
+
 test "Hebrew titles are displayed on their own sides of the sheet" with scenarios {
   with_tool(() => {
     plan = run_command("sheets -", input: "page A\npage תהילים\nfacing קדיש\npage D").stdout
