@@ -1,3 +1,4 @@
+import unicode
 import ./imposition
 import ./notation { pages_of, panels }
 import ./padding { Stock }
@@ -36,6 +37,11 @@ table Piece | text: Str {
   space     | " "
   no_break  | "\u{a0}"
   em_space  | "\u{2003}"
+  tab       | "\t"
+  rtl_mark  | "\u{200f}"
+  ltr_mark  | "\u{200e}"
+  override  | "\u{202e}"
+  isolate   | "\u{2067}"
   invisible | "\u{200b}"
   cell      | " [4] "
   blank     | " (blank)"
@@ -84,4 +90,19 @@ fn readings(printed: Str) -> List<List<(Text, Bool)>> {
 test "no title changes which page a reader finds where, or which way up" (sample: Sample) {
   expect sample.reports().map(printed => readings(printed))
     == sample.with_plain_titles().reports().map(printed => readings(printed))
+}
+
+fn visible_words(text: Str) -> List<Text> {
+  visible =
+    text.chars.filter(char => not unicode.is_default_ignorable(char)).map(char => "{char}").join("")
+  unicode.words(visible).map(word => Text(word))
+}
+
+test "a page is named by the words that were typed, and no others" (sample: Sample) {
+  pages = sample.pages()
+  for index, page in pages {
+    name = page_name(pages, index)
+    expect visible_words(name.replace("\"", "")) == visible_words("[{index + 1}] {page.title}")
+    expect not name.trim_suffix("\u{200e}").chars.any(char => char.is_unsafe_to_print())
+  }
 }
