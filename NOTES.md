@@ -29,7 +29,8 @@
 - Pages are told apart by their place in the list, so titles may repeat.
 - A title with the words "upside down", in any capitals or spacing, is printed in quotes, since there
   they aren't an instruction. A title with nothing visible in it is printed as `""`.
-- A title is printed with one space between its words, since two spaces end a cell.
+- A title is printed with one space between its words, since two spaces end a cell. A tab counts as a
+  space, its own direction marks are left out, and any other control character is shown as U+FFFD.
 - Any of Unicode's line breaks ends a line of the list, including a form feed and a vertical tab.
 - A title with Hebrew, Arabic or other right-to-left letters is followed by an invisible mark
   (U+200E), so that it's displayed in its own column.

@@ -11,6 +11,17 @@ fn is_right_to_left(char: Char) -> Bool {
     | '\u{10800}'..='\u{10fff}' | '\u{1e800}'..='\u{1efff}'
 }
 
+// Pasted text brings these along. They can't be seen, but could turn the rest of the row around.
+fn without_direction_marks(title: Str) -> Text {
+  var kept = ""
+  for char in title.chars {
+    is_mark = char.is_unsafe_to_print() and unicode.is_default_ignorable(char)
+    if not is_mark { kept.push_char(char) }
+  }
+
+  kept
+}
+
 // Two spaces in a row would look like the end of a cell, even with something invisible between.
 fn single_spaced(title: Str) -> Text {
   unicode.words(title).filter(word => not word.chars.all(unicode.is_default_ignorable)).join(" ")
@@ -25,7 +36,7 @@ fn says_upside_down(title: Str) -> Bool {
 pub fn for_print(title: Str) -> Text {
   claim not result.ends_with("(upside down)")
 
-  safe = single_spaced(printf.replace_control_chars(title))
+  safe = printf.replace_control_chars(single_spaced(without_direction_marks(title)))
 
   // Quotes show that the words aren't an instruction, or where a title with nothing to see is.
   quoted = if says_upside_down(safe) or safe.is_empty() { "\"{safe}\"" } else { safe }
