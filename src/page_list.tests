@@ -10,6 +10,12 @@ test "no kind of line break hides a page in a title or a comment" {
     == ["A", "B", "C"]
 }
 
+test "any kind of space may follow a line's first word" {
+  space = each(" ", "\t", "\u{a0}", "\u{2003}", "\u{202f}", "\u{3000}")
+  expect parse("page{space}A\nfacing{space}B C")
+    == [Page { title: "A" }, Page { title: "B C", faces_previous: true }]
+}
+
 table Title | text: Str {
   plain     | "The Lord's Prayer"
   accented  | "Zoë, 1941–2026"
