@@ -29,7 +29,7 @@ fn parse_line(bytes: [u8]) -> Page? {
   line = unicode.trim(text)
   if line.starts_with("#") { return none }
 
-  word = try line.words().first()
+  word = try unicode.words(line).first()
   if word is not "page" | "facing" { fail Mistake.unknown_word }
   title = unicode.trim(line.trim_prefix(word))
   if title.is_empty() { fail Mistake.no_title }
