@@ -90,6 +90,12 @@ fn main() -> u8 {
   claim (result == exit_refused)
     == (last read_pages returned pages and not is_free_of_conflict(pages))
   claim if result == exit_refused { io.write_stdout never called }
+  claim if result == exit_refused { io.printed() is some(text) and text.is_empty() }
+
+  // Any other list that was read gets its report, unless the output is lost.
+  claim (result == 0 or result == exit_output_lost)
+    == (last read_pages returned pages and is_free_of_conflict(pages))
+  claim if result == exit_output_lost { io.write_stdout called }
 
   options = cli.read<Options>("booklet") catch e { return cli.report(e) }
   pages = read_pages(options.command) catch e {
