@@ -56,6 +56,17 @@ fn run(options: Options, order: Order) -> Text {
     )
   }
 
+  // The comparison is of the old module's sheets for this list and those same new sheets, each
+  // folded and under its own name.
+  claim if options.command is :compare(_) {
+    last old_module.impose(order.pages.size, options.flip) returned old_job
+      and result == report.describe_comparison(
+        order,
+        old_job.fold(options.flip),
+        imposition.impose(order, options.stock(), options.flip).fold(options.flip),
+      )
+  }
+
   flip = options.flip
   match options.command {
     :sheets(_, sheets) => {

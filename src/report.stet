@@ -224,9 +224,19 @@ fn verdict(subject: Str, order: Order, booklet: [Panel]) -> Text {
   text
 }
 
+fn comparison_rows(pages: [Page], stops: [Stop]) -> List<List<Text>> {
+  stops.flat_map(stop => stop_rows(pages, stop))
+}
+
 pub fn describe_comparison(order: Order, old_booklet: [Panel], new_booklet: [Panel]) -> Text {
+  // The table is of these booklets, the right way round, and the last line judges the new one.
+  claim result.starts_with(
+    columns.line_up(comparison_rows(order.pages, comparison.compare(old_booklet, new_booklet)))
+  )
+  claim result.ends_with("keeps every rule.\n") == rules.are_kept(order.pages, new_booklet)
+
   stops = comparison.compare(old_booklet, new_booklet)
-  rows = stops.flat_map(stop => stop_rows(order.pages, stop))
+  rows = comparison_rows(order.pages, stops)
   verdicts =
     verdict("The old version", order, old_booklet) + verdict("The new version", order, new_booklet)
   "{columns.line_up(rows)}\n{summary(stops)}{verdicts}"
