@@ -6,7 +6,11 @@
 - **Is a "loose center sheet" a half sheet?** It's taken to be one unfolded leaf of two pages, laid
   in the middle of the folded sheets.
 - **May one of two facing pages be on the loose sheet?** Today it may. They share a spread only
-  while that sheet stays where it was laid.
+  while that sheet stays where it was laid, and nothing warns of it. With `--loose-center` this
+  happens to 38 of the 88 lists of up to 10 pages, such as `page, page, facing, page, page`. The
+  alternative is to use a whole folded sheet for those.
+- **Should `compare` say which pages are on the loose sheet?** Today it shows only what is on each
+  spread, though a mourner could tell that a leaf is loose.
 - **Is a single page a booklet?** Today it's refused, since there has to be a page for each cover.
 
 ## Rules that must always hold

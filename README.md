@@ -86,14 +86,16 @@ to give one, memory allowing.
   rule" exactly when the listed sheets do. The proof stops at the cells: lining them up, their titles
   and the other instructions are only tested.
 - **A refusal.** A list is refused only if no booklet of any size could keep the rules, and then the
-  exit code is 1 and no report is printed. Each of the list's conflicts is found once, and nothing
-  else is. Any one of them rules out every booklet. Printing them is only tested.
+  exit code is 1 and no report is printed. Any other list that was read gets its report, unless the
+  output is lost. Each of the list's conflicts is found once, and nothing else is. Any one of them
+  rules out every booklet. Printing them is only tested.
 - **The check.** It finds no fault in a folded booklet exactly when that keeps the rules. Each fault
   that it finds is real, none is left out, and none is counted twice unless its page is there twice.
   Printing them is only tested.
 - **The comparison.** It visits each cover and spread once, in order. The rows for a place have what
-  each booklet has there, and a star exactly if they differ. That `compare` is given the two versions'
-  booklets, and prints all those rows with the right labels and count, is only tested.
+  each booklet has there, and a star exactly if they differ. `compare` is given the two versions'
+  booklets, the right way round, and ends in "keeps every rule" exactly when the new one does.
+  Printing all the rows, the places' names, the count and the old version's verdict is only tested.
 
 ## What's only tested or checked
 - The fold is tested on sheets worked out by hand, and against a separate model that moves the paper
@@ -101,6 +103,9 @@ to give one, memory allowing.
 - For generated lists, that model makes each version's booklet from the printed text alone. The tests
   check it against the list, the faults that are printed, and all that `compare` prints. A script
   also folds the printed table for 150,002 pages.
+- For made-up titles, with right-to-left letters, odd spaces, invisible characters and the table's own
+  words, a model of the screen checks that each page is seen in its cell and the right way up. A title
+  that spells "upside down" with look-alike letters from another alphabet isn't put in quotes.
 - The printed conflicts are tested for every list of 2 to 6 pages.
 - Preferences 2 and 4 for blanks are tested against a full search for every list of up to 16 pages,
   and against a quicker search for generated lists of up to 210.
