@@ -1,34 +1,44 @@
 # Notes
 
 ## Open questions
-- **Where is the funeral home's own C module?** None came with the spec, so legacy/ was written from
-  its description. If the real one differs, put it there and call it from src/old_module.c.
-- **Is a "loose center sheet" a half sheet?** It's taken to be one unfolded leaf of two pages, laid
-  in the middle of the folded sheets.
-- **May one of two facing pages be on the loose sheet?** Today it may. They share a spread only
-  while that sheet stays where it was laid, and nothing warns of it. With `--loose-center` this
-  happens to 38 of the 88 lists of up to 10 pages, such as `page, page, facing, page, page`. The
-  alternative is to use a whole folded sheet for those.
-- **Should `compare` say which pages are on the loose sheet?** Today it shows only what is on each
-  spread, though a mourner could tell that a leaf is loose.
-- **Is a single page a booklet?** Today it's refused, since there has to be a page for each cover.
+None.
 
 ## Rules that must always hold
 1. Every page that I supply appears exactly once in the folded booklet, and in my order.
 2. No page is upside down, whichever way my printer turns the paper over.
 3. My first and last pages are the covers, and stay on the outside.
 4. Pages that I mark as facing are seen together, on one spread.
-5. My booklet is refused only if no arrangement could keep these rules, and I'm told the conflict.
-6. The comparison shows every place where a mourner would see something different, and no other.
+5. In the folded booklet, every page that I gave a place is in that place.
+6. My list is refused only if no booklet of any size could keep its places and the other rules, and
+   I'm told the conflict.
+7. No booklet that keeps them all, on the paper I allowed, uses less paper.
+8. The comparison shows every place where a mourner would see something different, and no other.
 
 ## Other rules
-- A booklet is refused if a cover is marked as facing a page, or a page as facing both neighbors.
-  Every conflict is named and nothing else is printed, by `compare` and `sheets --old` too.
-  A list of one page is only told that it's too short, even if that page is marked.
-- The blank that lines up a facing pair goes on the first left-hand page after the previous pair, or
-  inside the front cover. A single blank at the end goes inside the back cover.
-- Two spare blanks go on different spreads, around unmarked pages. If no two unmarked inside pages
-  are neighbors, the last spread is left empty.
+- The C module in legacy/ stands for the funeral home's own.
+- A loose sheet is a half sheet: one unfolded leaf of two pages, in the middle of the folded sheets.
+- A facing page may lie on the loose sheet, with no warning. `sheets` shows what's on that sheet, and
+  `compare` doesn't.
+- One page is no booklet. Such a list is only told that it's too short, even if that page is marked
+  or has a place.
+- A list is refused if:
+  - a cover is marked as facing a page, or a page as facing both neighbors
+  - a cover has a place
+  - `inside-front` isn't on the second page, or `inside-back` on the last but one
+  - the first of two facing pages is `right`, or the second is `left`
+  - two `center` pages aren't neighbors, or one of the two faces a third page
+  - a `center` page faces a page that's inside a cover, and the list has more than four pages
+- Every conflict is named and nothing else is printed, by `compare` and `sheets --old` too. A `center`
+  page that's too far from another is named with the list's first `center` page.
+- A place is written in small letters, with no space on either side of its `@`. So `page @left Hymn`
+  has no place, and the title "@left Hymn".
+- The old version's places are judged by the paper. The inside of its back cover is the last inside
+  panel, even if the page meant for that cover was printed earlier.
+- The numbers in "Sheets needed" have no commas, like the sheets' numbers in the table.
+- In a list without places, the blank that lines up a facing pair goes on the first left-hand page
+  after the previous pair, or inside the front cover. A single blank at the end goes inside the back
+  cover. Two spare blanks go on different spreads, around unmarked pages. If no two unmarked inside
+  pages are neighbors, the last spread is left empty.
 - `compare` counts spreads from the front, and always sets back cover beside back cover.
 - Pages are told apart by their place in the list, so titles may repeat.
 - A title with the words "upside down", in any capitals or spacing, is printed in quotes, since there
