@@ -1,3 +1,4 @@
+import ./blanks_model { usual_booklet }
 import ./notation { pages_of, panels }
 
 fn padded(marks: Str, stock: Stock = :folded_only) -> List<Panel> {
@@ -93,6 +94,7 @@ test "no arrangement of up to 16 pages uses less paper, or as little with better
     marks = ".{inside}."
     booklet = padded(marks, stock)
     rivals = smallest_booklets(marks, stock)
+    expect booklet == usual_booklet(marks, stock.panel_step)
     expect rivals.has(booklet)
     expect rivals.map(rival => blemishes(rival)).min() == blemishes(booklet)
     expect fewest_blemishes(marks, booklet.size) == blemishes(booklet)
@@ -135,5 +137,6 @@ type RunLength = Int where 0 <= it <= 5
 test "no arrangement of a long list has better blanks" (runs: Runs, stock: Stock) {
   marks = ".{runs.map(length => ".".repeat(length)).join("<>")}."
   booklet = padded(marks, stock)
+  expect booklet == usual_booklet(marks, stock.panel_step)
   expect fewest_blemishes(marks, booklet.size) == blemishes(booklet)
 }
