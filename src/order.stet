@@ -99,3 +99,13 @@ pub fn Order.back_cover(self) -> Size { @pages.size - 1 }
 pub fn Order.faces_next(self, page: Size) -> Bool {
   page + 1 < @pages.size and @pages[page + 1].faces_previous
 }
+
+// Whether the next page has to follow this one with no blank between.
+pub fn Order.is_tied_to_next(self, page: Size) -> Bool { @faces_next(page) }
+
+// The back cover counts as a left-hand page, and the front cover as a right-hand one.
+pub fn Order.must_be_on_left(self, page: Size) -> Bool {
+  page == @back_cover() or @faces_next(page)
+}
+
+pub fn Order.must_be_on_right(self, page: Size) -> Bool { page == 0 or @pages[page].faces_previous }
