@@ -1,17 +1,27 @@
 // Checks a folded booklet, from either version, against the pages that were supplied.
-import ./order { Order }
+import ./order { Order, Place }
 import ./paper { Panel }
 import ./rules
 
 pub data Fault { page: Size, kind: FaultKind }
 
-pub table FaultKind | complaint: Str {
-  missing           | "is missing"
-  repeated          | "appears more than once"
-  out_of_order      | "comes after a later page"
-  upside_down       | "is upside down"
-  cover_inside      | "is a cover, but isn't on the outside"
-  facing_apart      | "doesn't face the page before it"
+pub type FaultKind =
+  | missing
+  | repeated
+  | out_of_order
+  | upside_down
+  | cover_inside
+  | facing_apart
+  | out_of_place(Place)
+
+pub table complaint(kind: FaultKind) -> Text {
+  :missing             => "is missing"
+  :repeated            => "appears more than once"
+  :out_of_order        => "comes after a later page"
+  :upside_down         => "is upside down"
+  :cover_inside        => "is a cover, but isn't on the outside"
+  :facing_apart        => "doesn't face the page before it"
+  :out_of_place(place) => "isn't {place.phrase}"
 }
 
 // A fault is only named twice if its page is there twice.
@@ -26,6 +36,15 @@ fn is_facing_previous(booklet: [Panel], position: Size, page: Size) -> Bool {
     and position % 2 == 0
     and booklet[position - 1].page() is some(left)
     and left == page - 1
+}
+
+fn is_at_place(booklet: [Panel], position: Size, place: Place) -> Bool {
+  if position == 0 or position == booklet.size - 1 { return false }
+
+  match place {
+    :left => position % 2 == 1
+    :right => position % 2 == 0
+  }
 }
 
 // Every page in the booklet must be one of the order's.
@@ -76,6 +95,10 @@ pub fn find(order: Order, booklet: [Panel]) -> List<Fault> {
     if panel is :upside_down(_) { faults.push(Fault { page, kind: :upside_down }) }
     if order.pages[page].faces_previous and not is_facing_previous(booklet, position, page) {
       faults.push(Fault { page, kind: :facing_apart })
+    }
+
+    if order.pages[page].place is some(place) and not is_at_place(booklet, position, place) {
+      faults.push(Fault { page, kind: :out_of_place(place) })
     }
 
     is_seen[page] = true

@@ -1,8 +1,8 @@
 import ./notation { pages_of, panels }
 
-fn faults_in(marks: Str, booklet: Str) -> Text {
-  found = find(Order(pages_of(marks)), panels(booklet))
-  found.map(fault => "{fault.page + 1} {fault.kind.name}").join(", ")
+fn faults_in(marks: Str, booklet: Str, places: Str = "") -> Text {
+  found = find(Order(pages_of(marks, places)), panels(booklet))
+  found.map(fault => "{fault.page + 1} {fault.kind}").join(", ")
 }
 
 expect faults_in("..<>.", "1 _ 2 3 4 5") == ""
@@ -15,3 +15,15 @@ expect faults_in("...", "_ 1 2 3") == "1 cover_inside"
 expect faults_in("..<>..", "1 2 3 4 5 6") == "4 facing_apart"
 expect faults_in(".<>.", "1 2 _ _ 3 4") == "3 facing_apart"
 expect faults_in("..", "") == "1 cover_inside, 2 cover_inside, 1 missing, 2 missing"
+
+test "a cover isn't a left-hand or a right-hand page" {
+  expect faults_in("....", "1 2 3 4", ".lr.") == ""
+  expect faults_in("....", "1 2 3 4", ".rl.") == "2 out_of_place(right), 3 out_of_place(left)"
+  expect faults_in("...", "1 _ _ 2", ".l.") == "2 out_of_place(left), 3 cover_inside, 3 missing"
+  expect faults_in("...", "2 _ _ 3", ".r.") == "1 cover_inside, 2 out_of_place(right), 1 missing"
+}
+
+test "being out of place is a page's last fault" {
+  expect faults_in("..<>.", "1 2 3 4v _ 5", "...r.")
+    == "4 upside_down, 4 facing_apart, 4 out_of_place(right)"
+}

@@ -1,5 +1,5 @@
 // Short ways for tests to write their values.
-import ./order { Page }
+import ./order { Page, Place }
 import ./paper { Panel, Sheet, Side }
 
 // Reads "1 _ 2v" as the first page, a blank, and the second page upside down.
@@ -21,10 +21,17 @@ pub fn sheet_of(text: Str) -> Sheet {
 }
 
 // Reads a page from each character. A ">" faces the page before it, so ".<>." is two covers around
-// a facing pair.
-pub fn pages_of(marks: Str) -> List<Page> {
+// a facing pair. `places` has a letter for each page that has one, as in ".l..".
+pub fn pages_of(marks: Str, places: Str = "") -> List<Page> {
   List.filled_by(marks.size, at => Page {
     title: "Page {at + 1}",
     faces_previous: marks[at] == '>',
+    place: if places.is_empty() { none } else { place_of(places[at]) },
   })
+}
+
+table place_of(letter: u8) -> Place? {
+  'l'  => :left
+  'r'  => :right
+  else => none
 }

@@ -1,6 +1,12 @@
 // The pages that were supplied, and the conflicts that no arrangement of them could get past.
 
-pub data Page { title: Text, faces_previous: Bool = false }
+// Where a page can be asked to go.
+pub table Place | word: Str | phrase: Str {
+  left          | "left"    | "on a left-hand page"
+  right         | "right"   | "on a right-hand page"
+}
+
+pub data Page { title: Text, faces_previous: Bool = false, place: Place? = none }
 
 // Each case holds the index of a page.
 pub type Conflict =
@@ -8,6 +14,9 @@ pub type Conflict =
   | front_cover_faces(marked: Size)
   | back_cover_faces(cover: Size)
   | faces_both_ways(middle: Size)
+  | cover_has_place(cover: Size)
+  | left_faces_previous(marked: Size)
+  | right_faces_next(faced: Size)
 
 pub data Refusal { conflicts: List<Conflict> }
 
@@ -16,15 +25,32 @@ pub type Order { pub readonly pages: List<Page> }
   claim is_free_of_conflict(@pages)
 
 pub spec fn is_free_of_conflict(pages: [Page]) -> Bool {
-  pages.size >= 2 and every page in 0..pages.size {
-    if pages[page].faces_previous {
-      2 <= page < pages.size - 1 and not pages[page - 1].faces_previous
+  pages.size >= 2
+    and every page in 0..pages.size { can_face(pages, page) and can_be_placed(pages, page) }
+}
+
+spec fn can_face(pages: [Page], page: Int) -> Bool {
+  if is_marked(pages, page) {
+    2 <= page < pages.size - 1 and not is_marked(pages, page - 1)
+  }
+}
+
+spec fn can_be_placed(pages: [Page], page: Size) -> Bool {
+  if pages.get(page)?.place is some(place) {
+    0 < page < pages.size - 1 and match place {
+      :left => not is_marked(pages, page)
+      :right => not is_marked(pages, page + 1)
     }
   }
 }
 
 spec fn is_marked(pages: [Page], page: Int) -> Bool {
   0 <= page < pages.size and pages[page].faces_previous
+}
+
+// A cover's place is a conflict in itself, and takes part in no other.
+spec fn is_placed(pages: [Page], page: Int, place: Place) -> Bool {
+  0 < page < pages.size - 1 and pages[page].place == place
 }
 
 // What each conflict says of the list. Until there are two pages, there are no covers to speak of.
@@ -36,6 +62,10 @@ pub spec fn has_conflict(pages: [Page], conflict: Conflict) -> Bool {
       pages.size >= 2 and cover == pages.size - 1 and is_marked(pages, cover)
     :faces_both_ways(middle) =>
       middle >= 1 and is_marked(pages, middle) and is_marked(pages, middle + 1)
+    :cover_has_place(cover) =>
+      pages.size >= 2 and (cover == 0 or cover == pages.size - 1) and pages[cover].place is not none
+    :left_faces_previous(marked) => is_placed(pages, marked, :left) and is_marked(pages, marked)
+    :right_faces_next(faced) => is_placed(pages, faced, :right) and is_marked(pages, faced + 1)
   }
 }
 
@@ -46,13 +76,37 @@ pub spec fn are_the_conflicts(pages: [Page], named: [Conflict]) -> Bool {
   }
 }
 
-// The page at which a search from the front has seen the whole conflict.
-spec fn last_mark(conflict: Conflict) -> Int {
+// The page at which a search from the front names the conflict.
+spec fn named_at(conflict: Conflict) -> Int {
   match conflict {
     :too_few_pages => 0
     :front_cover_faces(marked) | :back_cover_faces(marked) => marked
     :faces_both_ways(middle) => middle + 1
+    :cover_has_place(page) | :left_faces_previous(page) | :right_faces_next(page) => page
   }
+}
+
+fn mark_conflicts(pages: [Page], page: Size) -> List<Conflict> {
+  var conflicts = List<Conflict>()
+  if not pages[page].faces_previous { return conflicts }
+
+  if page <= 1 { conflicts.push(:front_cover_faces(page)) }
+  if page >= 2 and pages[page - 1].faces_previous { conflicts.push(:faces_both_ways(page - 1)) }
+  if page == pages.size - 1 { conflicts.push(:back_cover_faces(page)) }
+  conflicts
+}
+
+fn place_conflicts(pages: [Page], page: Size) -> List<Conflict> {
+  place = pages[page].place else return []
+  if page == 0 or page == pages.size - 1 { return [:cover_has_place(page)] }
+
+  var conflicts = List<Conflict>()
+  match place {
+    :left => if pages[page].faces_previous { conflicts.push(:left_faces_previous(page)) }
+    :right => if pages[page + 1].faces_previous { conflicts.push(:right_faces_next(page)) }
+  }
+
+  conflicts
 }
 
 fn find_conflicts(pages: [Page]) -> List<Conflict> {
@@ -61,19 +115,14 @@ fn find_conflicts(pages: [Page]) -> List<Conflict> {
 
   if pages.size < 2 { return [:too_few_pages] }
   var conflicts = List<Conflict>()
-  for index, page in pages {
+  for page in 0..pages.size {
     invariant every conflict: Conflict {
       conflicts.count_of(conflict)
-        == Int(has_conflict(pages, conflict) and last_mark(conflict) < index)
+        == Int(has_conflict(pages, conflict) and named_at(conflict) < page)
     }
 
-    if not page.faces_previous { continue }
-    if index <= 1 { conflicts.push(:front_cover_faces(index)) }
-    if index >= 2 and pages[index - 1].faces_previous {
-      conflicts.push(:faces_both_ways(index - 1))
-    }
-
-    if index == pages.size - 1 { conflicts.push(:back_cover_faces(index)) }
+    conflicts.append(mark_conflicts(pages, page))
+    conflicts.append(place_conflicts(pages, page))
   }
 
   conflicts
@@ -105,7 +154,9 @@ pub fn Order.is_tied_to_next(self, page: Size) -> Bool { @faces_next(page) }
 
 // The back cover counts as a left-hand page, and the front cover as a right-hand one.
 pub fn Order.must_be_on_left(self, page: Size) -> Bool {
-  page == @back_cover() or @faces_next(page)
+  page == @back_cover() or @faces_next(page) or @pages[page].place == :left
 }
 
-pub fn Order.must_be_on_right(self, page: Size) -> Bool { page == 0 or @pages[page].faces_previous }
+pub fn Order.must_be_on_right(self, page: Size) -> Bool {
+  page == 0 or @pages[page].faces_previous or @pages[page].place == :right
+}

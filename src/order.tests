@@ -27,3 +27,13 @@ test "a refusal names every conflict" {
     conflicts: [:front_cover_faces(1), :faces_both_ways(4), :back_cover_faces(5)],
   }
 }
+
+test "a cover can't have a place" {
+  expect find_conflicts(pages_of("...", "r.l")) == [:cover_has_place(0), :cover_has_place(2)]
+  expect find_conflicts(pages_of(".", "l")) == [:too_few_pages]
+}
+
+test "facing pages can't swap sides" {
+  expect find_conflicts(pages_of(".<>.", ".lr.")) == []
+  expect find_conflicts(pages_of(".<>.", ".rl.")) == [:right_faces_next(1), :left_faces_previous(2)]
+}

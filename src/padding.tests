@@ -43,6 +43,16 @@ test "an empty spread goes last, even if more blanks could have been inside the 
   expect blemishes(panels("1  _ _  2 3  4 _  5")) == (1, 1, 1)
 }
 
+fn placed(marks: Str, places: Str, stock: Stock = :folded_only) -> List<Panel> {
+  pad(Order(pages_of(marks, places)), stock)
+}
+
+test "blanks put pages on their sides" {
+  expect placed("....", ".rl.", :loose_center_allowed) == panels("1  _ 2  3 _  4")
+  expect placed(".....", ".lll.") == panels("1  2 _  3 _  4 _  5")
+  expect placed(".....", ".rrr.") == panels("1  _ 2  _ 3  _ 4  5")
+}
+
 // Returns every way to finish a booklet in exactly `size` panels that keeps the spec's rules.
 fn completions(marks: Str, begun: List<Panel>, next_page: Size, size: Int) -> List<List<Panel>> {
   if marks.size - next_page > size - begun.size { return [] }

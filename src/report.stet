@@ -59,6 +59,9 @@ pub fn describe_conflict(pages: [Page], conflict: Conflict) -> Text {
       neighbors = "{page_name(pages, middle - 1)} and {page_name(pages, middle + 1)}"
       "{page_name(pages, middle)} can't face both {neighbors}"
     }
+    :cover_has_place(cover) => "{page_name(pages, cover)} is a cover, so it can't be given a place"
+    :left_faces_previous(marked) => "{page_name(pages, marked)} can't be on a left-hand page and face the page before it, {page_name(pages, marked - 1)}"
+    :right_faces_next(faced) => "{page_name(pages, faced)} can't be on a right-hand page and face the page after it, {page_name(pages, faced + 1)}"
   }
 }
 
@@ -218,7 +221,7 @@ fn verdict(subject: Str, order: Order, booklet: [Panel]) -> Text {
   for fault in found {
     invariant text.size >= 2 and text[text.size - 2] != '.'
 
-    text.add("  {page_name(order.pages, fault.page)} {fault.kind.complaint}\n")
+    text.add("  {page_name(order.pages, fault.page)} {faults.complaint(fault.kind)}\n")
   }
 
   text

@@ -1,7 +1,7 @@
 // What the spec asks of a folded booklet, as terms for claims. None of this is built, and it is
 // kept apart from the code in faults.stet so that one slip can't change both.
 import ./faults { Fault }
-import ./order { Conflict, Page, has_conflict, is_free_of_conflict }
+import ./order { Conflict, Page, Place, has_conflict, is_free_of_conflict }
 import ./paper { Panel }
 
 pub spec fn are_kept(pages: [Page], booklet: [Panel]) -> Bool {
@@ -10,6 +10,7 @@ pub spec fn are_kept(pages: [Page], booklet: [Panel]) -> Bool {
     and is_in_reading_order(booklet)
     and has_covers_outside(pages, booklet)
     and has_facing_pages_together(pages, booklet)
+    and has_pages_in_place(pages, booklet)
 }
 
 pub spec fn shows_every_page(pages: [Page], booklet: [Panel]) -> Bool {
@@ -53,6 +54,24 @@ pub spec fn has_facing_pages_together(pages: [Page], booklet: [Panel]) -> Bool {
   }
 }
 
+pub spec fn has_pages_in_place(pages: [Page], booklet: [Panel]) -> Bool {
+  every position in 0..booklet.size {
+    if booklet[position] is :upright(page)
+        and page < pages.size
+        and pages[page].place is some(place) {
+      is_in_place(place, position, booklet.size)
+    }
+  }
+}
+
+// What each place means, in a booklet of `size` panels.
+pub spec fn is_in_place(place: Place, position: Int, size: Int) -> Bool {
+  0 < position < size - 1 and match place {
+    :left => position % 2 == 1
+    :right => position % 2 == 0
+  }
+}
+
 // Only the last spread may be empty, so that nobody closes the booklet with more to read.
 pub spec fn has_no_early_empty_spread(booklet: [Panel]) -> Bool {
   every spread in 1..booklet.size / 2 - 1 {
@@ -67,9 +86,13 @@ pub spec fn has_fault(pages: [Page], booklet: [Panel], fault: Fault) -> Bool {
     :missing => page < pages.size and not is_shown_before(booklet, booklet.size, page)
     :cover_inside => (page == 0 and not is_shown_at(booklet, 0, page))
       or (page == pages.size - 1 and not is_shown_at(booklet, booklet.size - 1, page))
-    :repeated | :out_of_order | :upside_down | :facing_apart => any position in 0..booklet.size {
-      is_fault_at(pages, booklet, position, fault)
-    }
+    :repeated
+      | :out_of_order
+      | :upside_down
+      | :facing_apart
+      | :out_of_place(_) => any position in 0..booklet.size {
+        is_fault_at(pages, booklet, position, fault)
+      }
   }
 }
 
@@ -85,6 +108,9 @@ pub spec fn is_fault_at(pages: [Page], booklet: [Panel], position: Int, fault: F
     :facing_apart => page < pages.size
       and pages[page].faces_previous
       and not (position % 2 == 0 and is_shown_at(booklet, position - 1, page - 1))
+    :out_of_place(place) => page < pages.size
+      and pages[page].place == place
+      and not is_in_place(place, position, booklet.size)
     :missing | :cover_inside => false
   }
 }
