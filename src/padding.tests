@@ -1,5 +1,7 @@
 import ./blanks_model { usual_booklet }
 import ./notation { pages_of, panels }
+import ./order { Page, Place }
+import ./places_model { best_score, least_size, score_of }
 
 fn padded(marks: Str, stock: Stock = :folded_only) -> List<Panel> {
   pad(Order(pages_of(marks)), stock)
@@ -51,6 +53,10 @@ test "blanks put pages on their sides" {
   expect placed("....", ".rl.", :loose_center_allowed) == panels("1  _ 2  3 _  4")
   expect placed(".....", ".lll.") == panels("1  2 _  3 _  4 _  5")
   expect placed(".....", ".rrr.") == panels("1  _ 2  _ 3  _ 4  5")
+}
+
+test "a left-hand page moves on to fill the last spread" {
+  expect placed(".....", "...l.") == panels("1  _ 2  3 _  4 _  5")
 }
 
 // Returns every way to finish a booklet in exactly `size` panels that keeps the spec's rules.
@@ -149,4 +155,66 @@ test "no arrangement of a long list has better blanks" (runs: Runs, stock: Stock
   booklet = padded(marks, stock)
   expect booklet == usual_booklet(marks, stock.panel_step)
   expect fewest_blemishes(marks, booklet.size) == blemishes(booklet)
+}
+
+// The list is refused exactly if the search finds no booklet, and otherwise gets the best one.
+fn expect_best_booklet(pages: [Page], stock: Stock) {
+  least = least_size(pages, allows_loose: stock == :loose_center_allowed)
+  order = Order(pages) catch _ {
+    expect least is none
+    return
+  }
+
+  booklet = pad(order, stock)
+  expect least == booklet.size
+  expect score_of(pages, booklet) == best_score(pages, booklet.size)
+}
+
+// Returns every list of this many pages, with any marks and places.
+fn all_lists(page_count: Int) -> List<List<Page>> {
+  if page_count == 0 { return [[]] }
+
+  var lists = List<List<Page>>()
+  for begun in all_lists(page_count - 1) {
+    for faces_previous in [false, true] {
+      page = Page { title: "", faces_previous }
+      lists.push(begun + [page])
+      for place in Place.all { lists.push(begun + [Page { ..page, place }]) }
+    }
+  }
+
+  lists
+}
+
+const plain_page = Page { title: "" }
+
+test "any list of up to 3 pages gets the best booklet, unless it has none" {
+  stock = each(Stock.all)
+  for pages in all_lists(each(2, 3)) { expect_best_booklet(pages, stock) }
+}
+
+test "any 2 to 4 pages between plain covers get the best booklet, unless they have none" {
+  stock = each(Stock.all)
+  for inside in all_lists(each(2..=4)) {
+    expect_best_booklet([plain_page] + inside + [plain_page], stock)
+  }
+}
+
+// Few places are given, or nearly every long list would be refused.
+type Item = single | pair | on_left | on_right
+type Items = List<Item> where it.size <= 24
+
+fn pages_for(items: Items) -> List<Page> {
+  inside = items.flat_map(item => match item {
+    :single => pages_of(".")
+    :pair => pages_of("<>")
+    :on_left => pages_of(".", "l")
+    :on_right => pages_of(".", "r")
+  })
+
+  [plain_page] + inside + [plain_page]
+}
+
+test "a long list with places gets the best booklet" (items: Items, stock: Stock) {
+  expect_best_booklet(pages_for(items), stock)
 }

@@ -80,8 +80,8 @@ fn find_leeways(order: Order, from: Pin, end: Size) -> List<Leeway> {
 fn choose_position(order: Order, page: Size, next: Int, leeway: Leeway) -> Int {
   if order.is_tied_to_next(page) { return next - 1 }
 
-  var position = min(next - 1, leeway.latest)
-  if is_on_left(position) and position >= leeway.roomy { position -= 1 }
+  parts_from_next = not is_on_left(next) and next - 1 >= leeway.roomy
+  position = min(if parts_from_next { next - 2 } else { next - 1 }, leeway.latest)
   if not is_on_its_side(order, page, position) { return position - 1 }
   if is_on_left(position) or order.must_be_on_right(page) { return position }
 
