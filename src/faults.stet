@@ -44,6 +44,8 @@ fn is_at_place(booklet: [Panel], position: Size, place: Place) -> Bool {
   match place {
     :left => position % 2 == 1
     :right => position % 2 == 0
+    :inside_front => position == 1
+    :inside_back => position == booklet.size - 2
   }
 }
 

@@ -27,3 +27,9 @@ test "being out of place is a page's last fault" {
   expect faults_in("..<>.", "1 2 3 4v _ 5", "...r.")
     == "4 upside_down, 4 facing_apart, 4 out_of_place(right)"
 }
+
+test "the inside of a cover is the panel that backs onto it" {
+  expect faults_in("....", "1 2 _ _ 3 4", ".fb.") == ""
+  expect faults_in("....", "1 _ _ 2 3 _ _ 4", ".fb.")
+    == "2 out_of_place(inside_front), 3 out_of_place(inside_back)"
+}

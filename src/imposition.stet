@@ -54,6 +54,7 @@ fn assign(booklet: [Panel], flip: Flip) -> PrintJob {
 pub fn impose(order: Order, stock: Stock, flip: Flip) -> PrintJob {
   claim rules.are_kept(order.pages, result.fold(flip))
   claim rules.has_no_early_empty_spread(result.fold(flip))
+    or rules.may_have_early_empty_spreads(order.pages)
 
   // The covers can't fall out, and nothing can unless a loose sheet was allowed.
   claim result.sheets.size >= 1

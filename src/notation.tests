@@ -33,5 +33,7 @@ pub fn pages_of(marks: Str, places: Str = "") -> List<Page> {
 table place_of(letter: u8) -> Place? {
   'l'  => :left
   'r'  => :right
+  'f'  => :inside_front
+  'b'  => :inside_back
   else => none
 }

@@ -1,9 +1,11 @@
 // The pages that were supplied, and the conflicts that no arrangement of them could get past.
 
 // Where a page can be asked to go.
-pub table Place | word: Str | phrase: Str {
-  left          | "left"    | "on a left-hand page"
-  right         | "right"   | "on a right-hand page"
+pub table Place | word: Str      | phrase: Str {
+  left          | "left"         | "on a left-hand page"
+  right         | "right"        | "on a right-hand page"
+  inside_front  | "inside-front" | "inside the front cover"
+  inside_back   | "inside-back"  | "inside the back cover"
 }
 
 pub data Page { title: Text, faces_previous: Bool = false, place: Place? = none }
@@ -17,6 +19,8 @@ pub type Conflict =
   | cover_has_place(cover: Size)
   | left_faces_previous(marked: Size)
   | right_faces_next(faced: Size)
+  | not_second(placed: Size)
+  | not_last_but_one(placed: Size)
 
 pub data Refusal { conflicts: List<Conflict> }
 
@@ -40,6 +44,8 @@ spec fn can_be_placed(pages: [Page], page: Size) -> Bool {
     0 < page < pages.size - 1 and match place {
       :left => not is_marked(pages, page)
       :right => not is_marked(pages, page + 1)
+      :inside_front => page == 1
+      :inside_back => page == pages.size - 2
     }
   }
 }
@@ -66,6 +72,8 @@ pub spec fn has_conflict(pages: [Page], conflict: Conflict) -> Bool {
       pages.size >= 2 and (cover == 0 or cover == pages.size - 1) and pages[cover].place is not none
     :left_faces_previous(marked) => is_placed(pages, marked, :left) and is_marked(pages, marked)
     :right_faces_next(faced) => is_placed(pages, faced, :right) and is_marked(pages, faced + 1)
+    :not_second(placed) => is_placed(pages, placed, :inside_front) and placed != 1
+    :not_last_but_one(placed) => is_placed(pages, placed, :inside_back) and placed != pages.size - 2
   }
 }
 
@@ -83,6 +91,7 @@ spec fn named_at(conflict: Conflict) -> Int {
     :front_cover_faces(marked) | :back_cover_faces(marked) => marked
     :faces_both_ways(middle) => middle + 1
     :cover_has_place(page) | :left_faces_previous(page) | :right_faces_next(page) => page
+    :not_second(page) | :not_last_but_one(page) => page
   }
 }
 
@@ -104,6 +113,8 @@ fn place_conflicts(pages: [Page], page: Size) -> List<Conflict> {
   match place {
     :left => if pages[page].faces_previous { conflicts.push(:left_faces_previous(page)) }
     :right => if pages[page + 1].faces_previous { conflicts.push(:right_faces_next(page)) }
+    :inside_front => if page != 1 { conflicts.push(:not_second(page)) }
+    :inside_back => if page != pages.size - 2 { conflicts.push(:not_last_but_one(page)) }
   }
 
   conflicts
@@ -150,13 +161,15 @@ pub fn Order.faces_next(self, page: Size) -> Bool {
 }
 
 // Whether the next page has to follow this one with no blank between.
-pub fn Order.is_tied_to_next(self, page: Size) -> Bool { @faces_next(page) }
+pub fn Order.is_tied_to_next(self, page: Size) -> Bool {
+  @faces_next(page) or @pages[page].place == :inside_back or @pages[page + 1].place == :inside_front
+}
 
 // The back cover counts as a left-hand page, and the front cover as a right-hand one.
 pub fn Order.must_be_on_left(self, page: Size) -> Bool {
-  page == @back_cover() or @faces_next(page) or @pages[page].place == :left
+  page == @back_cover() or @faces_next(page) or @pages[page].place is some(:left | :inside_front)
 }
 
 pub fn Order.must_be_on_right(self, page: Size) -> Bool {
-  page == 0 or @pages[page].faces_previous or @pages[page].place == :right
+  page == 0 or @pages[page].faces_previous or @pages[page].place is some(:right | :inside_back)
 }

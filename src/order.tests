@@ -37,3 +37,8 @@ test "facing pages can't swap sides" {
   expect find_conflicts(pages_of(".<>.", ".lr.")) == []
   expect find_conflicts(pages_of(".<>.", ".rl.")) == [:right_faces_next(1), :left_faces_previous(2)]
 }
+
+test "only a page next to a cover can be inside it" {
+  expect find_conflicts(pages_of("....", ".fb.")) == []
+  expect find_conflicts(pages_of("....", ".bf.")) == [:not_last_but_one(1), :not_second(2)]
+}

@@ -37,7 +37,7 @@ fn with_blanks(positions: [Int]) -> List<Panel> {
 // Returns the pages in reading order, with blanks among them.
 pub fn pad(order: Order, stock: Stock) -> List<Panel> {
   claim rules.are_kept(order.pages, result)
-  claim rules.has_no_early_empty_spread(result)
+  claim rules.has_no_early_empty_spread(result) or rules.may_have_early_empty_spreads(order.pages)
   claim stock.can_make(result.size)
 
   // No booklet that keeps the rules on this stock is shorter.

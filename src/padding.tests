@@ -59,6 +59,17 @@ test "a left-hand page moves on to fill the last spread" {
   expect placed(".....", "...l.") == panels("1  _ 2  3 _  4 _  5")
 }
 
+test "an empty spread comes before the pages that are held to the back cover" {
+  expect placed(".<><>.", "....b.") == panels("1  2 3  _ _  4 5  6")
+  expect placed(".<><>.", ".f....") == panels("1  2 3  4 5  _ _  6")
+}
+
+test "a page inside one cover leaves the blanks for the other" {
+  expect placed("...", ".b.") == panels("1  _ 2  3")
+  expect placed(".......", ".f.....") == panels("1  2 3  4 5  6 _  7")
+  expect placed(".......", ".....b.") == panels("1  _ 2  3 4  5 6  7")
+}
+
 // Returns every way to finish a booklet in exactly `size` panels that keeps the spec's rules.
 fn completions(marks: Str, begun: List<Panel>, next_page: Size, size: Int) -> List<List<Panel>> {
   if marks.size - next_page > size - begun.size { return [] }
@@ -204,17 +215,24 @@ test "any 2 to 4 pages between plain covers get the best booklet, unless they ha
 type Item = single | pair | on_left | on_right
 type Items = List<Item> where it.size <= 24
 
-fn pages_for(items: Items) -> List<Page> {
-  inside = items.flat_map(item => match item {
+data Request { items: Items, fills_front: Bool, fills_back: Bool }
+
+fn Request.pages(self) -> List<Page> {
+  var inside = @items.flat_map(item => match item {
     :single => pages_of(".")
     :pair => pages_of("<>")
     :on_left => pages_of(".", "l")
     :on_right => pages_of(".", "r")
   })
 
+  if not inside.is_empty() {
+    if @fills_front { inside[0].place = :inside_front }
+    if @fills_back { inside[inside.size - 1].place = :inside_back }
+  }
+
   [plain_page] + inside + [plain_page]
 }
 
-test "a long list with places gets the best booklet" (items: Items, stock: Stock) {
-  expect_best_booklet(pages_for(items), stock)
+test "a long list with places gets the best booklet" (request: Request, stock: Stock) {
+  expect_best_booklet(request.pages(), stock)
 }

@@ -13,6 +13,8 @@ fn suits(page: Page, spread: Int, is_left: Bool, size: Int) -> Bool {
   match place {
     :left => is_left
     :right => not is_left
+    :inside_front => is_left and spread == 1
+    :inside_back => not is_left and spread == size / 2 - 1
   }
 }
 

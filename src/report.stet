@@ -44,6 +44,10 @@ pub proof fn a_cell_reads_one_way(cell: Str, one: Panel, other: Panel) {
   claim one == other
 }
 
+fn clash(pages: [Page], page: Size, words: Str, other: Size) -> Text {
+  "{page_name(pages, page)} {words} {page_name(pages, other)}"
+}
+
 pub fn describe_conflict(pages: [Page], conflict: Conflict) -> Text {
   proved require has_conflict(pages, conflict)
   claim never panics
@@ -60,8 +64,14 @@ pub fn describe_conflict(pages: [Page], conflict: Conflict) -> Text {
       "{page_name(pages, middle)} can't face both {neighbors}"
     }
     :cover_has_place(cover) => "{page_name(pages, cover)} is a cover, so it can't be given a place"
-    :left_faces_previous(marked) => "{page_name(pages, marked)} can't be on a left-hand page and face the page before it, {page_name(pages, marked - 1)}"
-    :right_faces_next(faced) => "{page_name(pages, faced)} can't be on a right-hand page and face the page after it, {page_name(pages, faced + 1)}"
+    :left_faces_previous(marked) =>
+      clash(pages, marked, "can't be on a left-hand page and face the page before it,", marked - 1)
+    :right_faces_next(faced) =>
+      clash(pages, faced, "can't be on a right-hand page and face the page after it,", faced + 1)
+    :not_second(placed) =>
+      clash(pages, placed, "can't be inside the front cover, since it comes after", placed - 1)
+    :not_last_but_one(placed) =>
+      clash(pages, placed, "can't be inside the back cover, since it comes before", placed + 1)
   }
 }
 

@@ -69,7 +69,14 @@ pub spec fn is_in_place(place: Place, position: Int, size: Int) -> Bool {
   0 < position < size - 1 and match place {
     :left => position % 2 == 1
     :right => position % 2 == 0
+    :inside_front => position == 1
+    :inside_back => position == size - 2
   }
+}
+
+// A page that has one of these places may have empty spreads before it.
+pub spec fn may_have_early_empty_spreads(pages: [Page]) -> Bool {
+  any page in pages { page.place == :inside_back }
 }
 
 // Only the last spread may be empty, so that nobody closes the booklet with more to read.
