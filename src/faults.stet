@@ -46,6 +46,7 @@ fn is_at_place(booklet: [Panel], position: Size, place: Place) -> Bool {
     :right => position % 2 == 0
     :inside_front => position == 1
     :inside_back => position == booklet.size - 2
+    :center => booklet.size % 4 == 0 and (position + 1) / 2 == booklet.size / 4
   }
 }
 

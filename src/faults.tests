@@ -33,3 +33,11 @@ test "the inside of a cover is the panel that backs onto it" {
   expect faults_in("....", "1 _ _ 2 3 _ _ 4", ".fb.")
     == "2 out_of_place(inside_front), 3 out_of_place(inside_back)"
 }
+
+test "a loose sheet hides the center spread" {
+  expect faults_in("....", "1 _ _ 2 3 _ _ 4", ".cc.") == ""
+  expect faults_in("....", "1 _ 2 _ _ 3 _ 4", ".cc.")
+    == "2 out_of_place(center), 3 out_of_place(center)"
+  expect faults_in("....", "1 _ 2 3 _ 4", ".cc.")
+    == "2 out_of_place(center), 3 out_of_place(center)"
+}

@@ -60,6 +60,9 @@ pub fn impose(order: Order, stock: Stock, flip: Flip) -> PrintJob {
   claim result.sheets.size >= 1
   claim if stock == :folded_only { result.loose_sheet is none }
 
+  // Nothing lies over a page in the center.
+  claim if order.pages.any(page => page.place == :center) { result.loose_sheet is none }
+
   // An order that wasn't refused always gets its sheets.
   claim never panics
   claim terminates

@@ -35,5 +35,6 @@ table place_of(letter: u8) -> Place? {
   'r'  => :right
   'f'  => :inside_front
   'b'  => :inside_back
+  'c'  => :center
   else => none
 }

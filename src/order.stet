@@ -6,6 +6,7 @@ pub table Place | word: Str      | phrase: Str {
   right         | "right"        | "on a right-hand page"
   inside_front  | "inside-front" | "inside the front cover"
   inside_back   | "inside-back"  | "inside the back cover"
+  center        | "center"       | "on the center spread"
 }
 
 pub data Page { title: Text, faces_previous: Bool = false, place: Place? = none }
@@ -21,6 +22,11 @@ pub type Conflict =
   | right_faces_next(faced: Size)
   | not_second(placed: Size)
   | not_last_but_one(placed: Size)
+  | center_pages_apart(first: Size, later: Size)
+  | center_pair_faces_previous(marked: Size)
+  | center_pair_faces_next(faced: Size)
+  | center_faces_inside_front(center: Size)
+  | center_faces_inside_back(center: Size)
 
 pub data Refusal { conflicts: List<Conflict> }
 
@@ -46,8 +52,22 @@ spec fn can_be_placed(pages: [Page], page: Size) -> Bool {
       :right => not is_marked(pages, page + 1)
       :inside_front => page == 1
       :inside_back => page == pages.size - 2
+      :center => can_be_centered(pages, page)
     }
   }
+}
+
+// The center spread holds two pages. It's only inside a cover if the booklet is a single sheet.
+spec fn can_be_centered(pages: [Page], page: Int) -> Bool {
+  (every earlier in 0..page - 1 { not is_placed(pages, earlier, :center) })
+    and not (is_marked(pages, page) and is_placed(pages, page + 1, :center))
+    and not (is_marked(pages, page + 1) and is_placed(pages, page - 1, :center))
+    and if pages.size > 4 {
+      not (page == 2 and is_marked(pages, 2) and is_placed(pages, 1, :inside_front))
+        and not (page == pages.size - 3
+          and is_marked(pages, page + 1)
+          and is_placed(pages, page + 1, :inside_back))
+    }
 }
 
 spec fn is_marked(pages: [Page], page: Int) -> Bool {
@@ -57,6 +77,11 @@ spec fn is_marked(pages: [Page], page: Int) -> Bool {
 // A cover's place is a conflict in itself, and takes part in no other.
 spec fn is_placed(pages: [Page], page: Int, place: Place) -> Bool {
   0 < page < pages.size - 1 and pages[page].place == place
+}
+
+spec fn is_first_center(pages: [Page], page: Int) -> Bool {
+  is_placed(pages, page, :center)
+    and every earlier in 0..page { not is_placed(pages, earlier, :center) }
 }
 
 // What each conflict says of the list. Until there are two pages, there are no covers to speak of.
@@ -74,6 +99,24 @@ pub spec fn has_conflict(pages: [Page], conflict: Conflict) -> Bool {
     :right_faces_next(faced) => is_placed(pages, faced, :right) and is_marked(pages, faced + 1)
     :not_second(placed) => is_placed(pages, placed, :inside_front) and placed != 1
     :not_last_but_one(placed) => is_placed(pages, placed, :inside_back) and placed != pages.size - 2
+    :center_pages_apart(first, later) =>
+      is_first_center(pages, first) and is_placed(pages, later, :center) and later > first + 1
+    :center_pair_faces_previous(marked) => is_placed(pages, marked, :center)
+      and is_placed(pages, marked + 1, :center)
+      and is_marked(pages, marked)
+    :center_pair_faces_next(faced) => is_placed(pages, faced - 1, :center)
+      and is_placed(pages, faced, :center)
+      and is_marked(pages, faced + 1)
+    :center_faces_inside_front(center) => pages.size > 4
+      and center == 2
+      and is_placed(pages, 1, :inside_front)
+      and is_placed(pages, 2, :center)
+      and is_marked(pages, 2)
+    :center_faces_inside_back(center) => pages.size > 4
+      and center == pages.size - 3
+      and is_placed(pages, center, :center)
+      and is_placed(pages, center + 1, :inside_back)
+      and is_marked(pages, center + 1)
   }
 }
 
@@ -91,7 +134,9 @@ spec fn named_at(conflict: Conflict) -> Int {
     :front_cover_faces(marked) | :back_cover_faces(marked) => marked
     :faces_both_ways(middle) => middle + 1
     :cover_has_place(page) | :left_faces_previous(page) | :right_faces_next(page) => page
-    :not_second(page) | :not_last_but_one(page) => page
+    :not_second(page) | :not_last_but_one(page) | :center_pages_apart(_, page) => page
+    :center_pair_faces_previous(page) | :center_pair_faces_next(page) => page
+    :center_faces_inside_front(page) | :center_faces_inside_back(page) => page
   }
 }
 
@@ -105,7 +150,43 @@ fn mark_conflicts(pages: [Page], page: Size) -> List<Conflict> {
   conflicts
 }
 
-fn place_conflicts(pages: [Page], page: Size) -> List<Conflict> {
+fn is_centered(pages: [Page], page: Int) -> Bool {
+  0 < page < pages.size - 1 and pages[page].place == :center
+}
+
+fn find_first_center(pages: [Page]) -> Size? {
+  for page in 0..pages.size {
+    if is_centered(pages, page) { return page }
+  }
+
+  none
+}
+
+fn center_conflicts(pages: [Page], page: Size, first_center: Size?) -> List<Conflict> {
+  var conflicts = List<Conflict>()
+  if first_center is some(first) and page > first + 1 {
+    conflicts.push(:center_pages_apart(first, page))
+  }
+
+  has_more_pages = pages.size > 4
+  if pages[page].faces_previous {
+    if is_centered(pages, page + 1) { conflicts.push(:center_pair_faces_previous(page)) }
+    if has_more_pages and page == 2 and pages[1].place == :inside_front {
+      conflicts.push(:center_faces_inside_front(page))
+    }
+  }
+
+  if pages[page + 1].faces_previous {
+    if is_centered(pages, page - 1) { conflicts.push(:center_pair_faces_next(page)) }
+    if has_more_pages and page == pages.size - 3 and pages[page + 1].place == :inside_back {
+      conflicts.push(:center_faces_inside_back(page))
+    }
+  }
+
+  conflicts
+}
+
+fn place_conflicts(pages: [Page], page: Size, first_center: Size?) -> List<Conflict> {
   place = pages[page].place else return []
   if page == 0 or page == pages.size - 1 { return [:cover_has_place(page)] }
 
@@ -115,6 +196,7 @@ fn place_conflicts(pages: [Page], page: Size) -> List<Conflict> {
     :right => if pages[page + 1].faces_previous { conflicts.push(:right_faces_next(page)) }
     :inside_front => if page != 1 { conflicts.push(:not_second(page)) }
     :inside_back => if page != pages.size - 2 { conflicts.push(:not_last_but_one(page)) }
+    :center => conflicts = center_conflicts(pages, page, first_center)
   }
 
   conflicts
@@ -125,6 +207,7 @@ fn find_conflicts(pages: [Page]) -> List<Conflict> {
   claim are_the_conflicts(pages, result)
 
   if pages.size < 2 { return [:too_few_pages] }
+  first_center = find_first_center(pages)
   var conflicts = List<Conflict>()
   for page in 0..pages.size {
     invariant every conflict: Conflict {
@@ -133,7 +216,7 @@ fn find_conflicts(pages: [Page]) -> List<Conflict> {
     }
 
     conflicts.append(mark_conflicts(pages, page))
-    conflicts.append(place_conflicts(pages, page))
+    conflicts.append(place_conflicts(pages, page, first_center))
   }
 
   conflicts
@@ -156,8 +239,13 @@ pub fn Order.new(pages: [Page]) -> Order {
 
 pub fn Order.back_cover(self) -> Size { @pages.size - 1 }
 
-pub fn Order.faces_next(self, page: Size) -> Bool {
-  page + 1 < @pages.size and @pages[page + 1].faces_previous
+pub fn Order.first_center(self) -> Size? { find_first_center(@pages) }
+
+// Two center pages face each other, even if they aren't marked.
+fn Order.faces_next(self, page: Size) -> Bool {
+  page + 1 < @pages.size
+    and (@pages[page + 1].faces_previous
+      or (is_centered(@pages, page) and is_centered(@pages, page + 1)))
 }
 
 // Whether the next page has to follow this one with no blank between.
@@ -171,5 +259,5 @@ pub fn Order.must_be_on_left(self, page: Size) -> Bool {
 }
 
 pub fn Order.must_be_on_right(self, page: Size) -> Bool {
-  page == 0 or @pages[page].faces_previous or @pages[page].place is some(:right | :inside_back)
+  page == 0 or @faces_next(page - 1) or @pages[page].place is some(:right | :inside_back)
 }

@@ -42,3 +42,17 @@ test "only a page next to a cover can be inside it" {
   expect find_conflicts(pages_of("....", ".fb.")) == []
   expect find_conflicts(pages_of("....", ".bf.")) == [:not_last_but_one(1), :not_second(2)]
 }
+
+test "the center spread holds two neighbors at most" {
+  expect find_conflicts(pages_of(".....", ".cc..")) == []
+  expect find_conflicts(pages_of(".....", ".ccc.")) == [:center_pages_apart(1, 3)]
+  expect find_conflicts(pages_of(".<>..", "..cc.")) == [:center_pair_faces_previous(2)]
+  expect find_conflicts(pages_of("..<>.", ".cc..")) == [:center_pair_faces_next(2)]
+  expect find_conflicts(pages_of("....", "c.c.")) == [:cover_has_place(0)]
+}
+
+test "the center spread is only inside a cover if there's no other page" {
+  expect find_conflicts(pages_of(".<>.", each(".fc.", ".cb."))) == []
+  expect find_conflicts(pages_of(".<>..", ".fc..")) == [:center_faces_inside_front(2)]
+  expect find_conflicts(pages_of("..<>.", "..cb.")) == [:center_faces_inside_back(2)]
+}

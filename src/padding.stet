@@ -17,7 +17,7 @@ spec fn Stock.can_make(self, panel_count: Int) -> Bool {
 
 const front_cover = Pin { page: 0, position: 0 }
 
-// Returns each page's position, on the least paper.
+// Returns each page's position, on the least paper, if no page is in the center.
 fn find_positions(order: Order, stock: Stock) -> List<Int> {
   needed = spacing.earliest_position(order, front_cover, order.back_cover()) + 1
   size = max(needed, 4).round_up(stock.panel_step)
@@ -28,10 +28,49 @@ fn find_positions(order: Order, stock: Stock) -> List<Int> {
   positions
 }
 
+// Returns each page's position, on the least paper that has this page on the center spread. `inner`
+// has the position that it would take in a booklet of one sheet, which is 1 or 2.
+fn positions_around(order: Order, inner: Pin) -> List<Int> {
+  // Each sheet that's wrapped around that one adds two panels to either half.
+  needed_before = spacing.earliest_position(order, front_cover, inner.page) - inner.position
+  needed_after = spacing.earliest_position(order, inner, order.back_cover()) - 3
+  added = max(needed_before, needed_after).round_up(2)
+
+  var positions = List.filled(order.pages.size, 0)
+  center = Pin { page: inner.page, position: inner.position + added }
+  back_cover = Pin { page: order.back_cover(), position: 3 + 2 * added }
+  spacing.space_out(order, front_cover, center, edit positions)
+  spacing.space_out(order, center, back_cover, edit positions)
+  positions
+}
+
 fn with_blanks(positions: [Int]) -> List<Panel> {
   var booklet = List.filled(positions[positions.size - 1] + 1, Panel.blank)
   for page, position in positions { booklet[position] = :upright(page) }
   booklet
+}
+
+// The lower rank has less paper, then fewer empty spreads, then later ones, and then more blanks
+// inside the covers.
+fn rank(booklet: [Panel]) -> (Int, Int, List<Bool>, Int) {
+  inside = booklet[1..booklet.size - 1]
+  are_empty =
+    List.filled_by(inside.size / 2, at => inside[2 * at] == :blank and inside[2 * at + 1] == :blank)
+  printed_inside_covers = Int(inside[0] != :blank) + Int(inside[inside.size - 1] != :blank)
+  (booklet.size, are_empty.count(is_empty => is_empty), are_empty, printed_inside_covers)
+}
+
+fn pad_around(order: Order, center: Size) -> List<Panel> {
+  left = Pin { page: center, position: 1 }
+  right = Pin { page: center, position: 2 }
+  if order.must_be_on_left(center) { return with_blanks(positions_around(order, left)) }
+
+  on_right = with_blanks(positions_around(order, right))
+  if order.must_be_on_right(center) { return on_right }
+
+  // A tie goes to the right, since readers are used to a blank on the left.
+  on_left = with_blanks(positions_around(order, left))
+  if rank(on_left) < rank(on_right) { on_left } else { on_right }
 }
 
 // Returns the pages in reading order, with blanks among them.
@@ -47,5 +86,6 @@ pub fn pad(order: Order, stock: Stock) -> List<Panel> {
     }
   }
 
+  if order.first_center() is some(center) { return pad_around(order, center) }
   with_blanks(find_positions(order, stock))
 }

@@ -70,6 +70,15 @@ test "a page inside one cover leaves the blanks for the other" {
   expect placed(".......", ".....b.") == panels("1  _ 2  3 4  5 6  7")
 }
 
+test "the shorter half is spread out, and its empty spreads come last" {
+  expect placed(".........", ".c.......") == panels("1  _ _  _ _  _ _  2 3  4 5  6 7  8 _  9")
+  expect placed("..........", "........c.") == panels("1  2 3  4 5  6 7  8 9  _ _  _ _  _ _  10")
+}
+
+test "a center page never gets a loose sheet" {
+  expect placed("......", "..cc..", :loose_center_allowed) == panels("1  _ 2  3 4  5 _  6")
+}
+
 // Returns every way to finish a booklet in exactly `size` panels that keeps the spec's rules.
 fn completions(marks: Str, begun: List<Panel>, next_page: Size, size: Int) -> List<List<Panel>> {
   if marks.size - next_page > size - begun.size { return [] }
@@ -215,7 +224,7 @@ test "any 2 to 4 pages between plain covers get the best booklet, unless they ha
 type Item = single | pair | on_left | on_right
 type Items = List<Item> where it.size <= 24
 
-data Request { items: Items, fills_front: Bool, fills_back: Bool }
+data Request { items: Items, fills_front: Bool, fills_back: Bool, center: (u8, Bool)? }
 
 fn Request.pages(self) -> List<Page> {
   var inside = @items.flat_map(item => match item {
@@ -228,6 +237,11 @@ fn Request.pages(self) -> List<Page> {
   if not inside.is_empty() {
     if @fills_front { inside[0].place = :inside_front }
     if @fills_back { inside[inside.size - 1].place = :inside_back }
+    if @center is some((at, has_partner)) {
+      first = Int(at) % inside.size
+      inside[first].place = :center
+      if has_partner and first + 1 < inside.size { inside[first + 1].place = :center }
+    }
   }
 
   [plain_page] + inside + [plain_page]

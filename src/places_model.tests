@@ -15,6 +15,7 @@ fn suits(page: Page, spread: Int, is_left: Bool, size: Int) -> Bool {
     :right => not is_left
     :inside_front => is_left and spread == 1
     :inside_back => not is_left and spread == size / 2 - 1
+    :center => spread * 4 == size
   }
 }
 

@@ -72,6 +72,36 @@ pub fn describe_conflict(pages: [Page], conflict: Conflict) -> Text {
       clash(pages, placed, "can't be inside the front cover, since it comes after", placed - 1)
     :not_last_but_one(placed) =>
       clash(pages, placed, "can't be inside the back cover, since it comes before", placed + 1)
+    :center_pages_apart(first, later) => clash(
+      pages,
+      first,
+      "can't share the center spread with",
+      later,
+    ) + ", since they aren't neighbors"
+    :center_pair_faces_previous(marked) => clash(
+      pages,
+      marked,
+      "can't share the center spread with",
+      marked + 1,
+    ) + " and also face {page_name(pages, marked - 1)}"
+    :center_pair_faces_next(faced) => clash(
+      pages,
+      faced,
+      "can't share the center spread with",
+      faced - 1,
+    ) + " and also face {page_name(pages, faced + 1)}"
+    :center_faces_inside_front(center) => clash(
+      pages,
+      center,
+      "can't be on the center spread and face",
+      center - 1,
+    ) + " inside the front cover, since that leaves no room for {page_name(pages, center + 1)}"
+    :center_faces_inside_back(center) => clash(
+      pages,
+      center,
+      "can't be on the center spread and face",
+      center + 1,
+    ) + " inside the back cover, since that leaves no room for {page_name(pages, center - 1)}"
   }
 }
 

@@ -64,19 +64,21 @@ pub spec fn has_pages_in_place(pages: [Page], booklet: [Panel]) -> Bool {
   }
 }
 
-// What each place means, in a booklet of `size` panels.
+// What each place means, in a booklet of `size` panels. Unless that's a multiple of 4, a loose
+// sheet lies over the center spread.
 pub spec fn is_in_place(place: Place, position: Int, size: Int) -> Bool {
   0 < position < size - 1 and match place {
     :left => position % 2 == 1
     :right => position % 2 == 0
     :inside_front => position == 1
     :inside_back => position == size - 2
+    :center => size % 4 == 0 and (position == size / 2 - 1 or position == size / 2)
   }
 }
 
 // A page that has one of these places may have empty spreads before it.
 pub spec fn may_have_early_empty_spreads(pages: [Page]) -> Bool {
-  any page in pages { page.place == :inside_back }
+  any page in pages { page.place is some(:inside_back | :center) }
 }
 
 // Only the last spread may be empty, so that nobody closes the booklet with more to read.
