@@ -15,7 +15,7 @@ const exit_output_lost: u8 = 3
 
 // Arranges a service booklet's pages on folded sheets. FILE, or - for standard input, has a line
 // for each page, from cover to cover: `page TITLE`, or `facing TITLE` if it faces the page before
-// it.
+// it. Either word may end in a place: @left, @right, @inside-front, @inside-back or @center.
 data Options {
   loose_center: Bool,        // allow a loose half sheet in the center, in the new version
   flip: Flip = :short_edge,  // the edge that the printer turns the paper over

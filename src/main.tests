@@ -259,6 +259,157 @@ test "compare shows the spread that a loose sheet saves" with scenarios {
   })
 }
 
+test "compare lists each page that the old version leaves out of place" with scenarios {
+  input = """
+    page In Loving Memory
+    page@right Order of Service
+    page@center Portrait
+    facing Her Life
+    page@inside-back Directions
+    page With Our Thanks
+    """
+  expected = """
+      Front cover  both  [1] In Loving Memory
+    * Spread 1     old   [2] Order of Service  [3] Portrait
+                   new   (blank)               [2] Order of Service
+    * Spread 2     old   [4] Her Life          [5] Directions
+                   new   [3] Portrait          [4] Her Life
+    * Spread 3     old   [6] With Our Thanks   (blank)
+                   new   (blank)               [5] Directions
+    * Back cover   old   (blank)
+                   new   [6] With Our Thanks
+
+    A mourner would see something different in 4 places, marked *.
+    The old version has 5 faults:
+      [2] Order of Service isn't on a right-hand page
+      [3] Portrait isn't on the center spread
+      [4] Her Life doesn't face the page before it
+      [5] Directions isn't inside the back cover
+      [6] With Our Thanks is a cover, but isn't on the outside
+    The new version keeps every rule.
+    """
+  with_tool(() => {
+    expect run_command("compare -", input: input) == printed(expected)
+  })
+}
+
+test "the center pages get the back of the innermost sheet" with scenarios {
+  input = """
+    page In Loving Memory
+    page@inside-front Psalm 23
+    page@center Portrait
+    facing@center Her Life
+    page Abide with Me
+    page The Reading
+    page Directions
+    page With Our Thanks
+    """
+  expected = """
+    Sheet  Side   Left                 Right
+    1      front  [8] With Our Thanks  [1] In Loving Memory
+    1      back   [2] Psalm 23         (blank)
+    2      front  [7] Directions       (blank)
+    2      back   (blank)              [6] The Reading
+    3      front  [5] Abide with Me    (blank)
+    3      back   [3] Portrait         [4] Her Life
+
+    Print on both sides, in landscape, flipping on the short edge.
+    Fold each sheet with its front outward, and nest them with sheet 1 outermost.
+    Draw a page upside down where it says so, and the flip will turn it upright.
+
+    The folded booklet keeps every rule.
+    """
+  with_tool(() => {
+    expect run_command("sheets -", input: input) == printed(expected)
+  })
+}
+
+test "on one sheet, the center spread is inside the covers" with scenarios {
+  input = """
+    page In Loving Memory
+    page@inside-front Portrait
+    facing@center Her Life
+    page With Our Thanks
+    """
+  expected = """
+    Sheet  Side   Left                 Right
+    1      front  [4] With Our Thanks  [1] In Loving Memory
+    1      back   [2] Portrait         [3] Her Life
+
+    Print on both sides, in landscape, flipping on the short edge.
+    Fold each sheet with its front outward, and nest them with sheet 1 outermost.
+    Draw a page upside down where it says so, and the flip will turn it upright.
+
+    The folded booklet keeps every rule.
+    """
+  with_tool(() => {
+    expect run_command("sheets -", input: input) == printed(expected)
+  })
+}
+
+test "an unknown place is bad input" with scenarios {
+  with_tool(() => {
+    input = "page In Loving Memory\npage@middle Portrait\npage With Our Thanks\n"
+    expect run_command("sheets -", input: input) == failed(2, [
+      "line 2: expected left, right, inside-front, inside-back or center after the `@`",
+    ])
+  })
+}
+
+test "center pages that can't share a spread are refused" with scenarios {
+  input = """
+    page In Loving Memory
+    page@center Portrait
+    page Abide with Me
+    page@center Her Life
+    page With Our Thanks
+    """
+  with_tool(() => {
+    expect run_command("sheets -", input: input) == failed(1, [
+      "refused: [2] Portrait can't share the center spread with [4] Her Life, since they aren't neighbors",
+    ])
+  })
+}
+
+test "a center spread inside the front cover leaves no room for more pages" with scenarios {
+  input = """
+    page In Loving Memory
+    page@inside-front Portrait
+    facing@center Her Life
+    page Abide with Me
+    page With Our Thanks
+    """
+  with_tool(() => {
+    expect run_command("compare -", input: input) == failed(1, [
+      "refused: [3] Her Life can't be on the center spread and face [2] Portrait inside the front "
+        + "cover, since that leaves no room for [4] Abide with Me",
+    ])
+  })
+}
+
+test "each command names every place that clashes" with scenarios {
+  command = each("sheets -", "sheets --old -", "compare -")
+  with_tool(() => {
+    sides =
+      "page@right A\npage@inside-back B\npage@right C\nfacing@left D\npage@inside-front E\npage F"
+    expect run_command(command, input: sides) == failed(1, [
+      "refused: [1] A is a cover, so it can't be given a place",
+      "refused: [2] B can't be inside the back cover, since it comes before [3] C",
+      "refused: [3] C can't be on a right-hand page and face the page after it, [4] D",
+      "refused: [4] D can't be on a left-hand page and face the page before it, [3] C",
+      "refused: [5] E can't be inside the front cover, since it comes after [4] D",
+    ])
+
+    centers = "page A\npage B\nfacing@center C\npage@center D\nfacing@inside-back E\npage F"
+    expect run_command(command, input: centers) == failed(1, [
+      "refused: [3] C can't share the center spread with [4] D and also face [2] B",
+      "refused: [4] D can't share the center spread with [3] C and also face [5] E",
+      "refused: [4] D can't be on the center spread and face [5] E inside the back cover, since "
+        + "that leaves no room for [3] C",
+    ])
+  })
+}
+
 // The rest of these tests judge generated lists by the printed text alone.
 
 table Title | typed: Str            | shown: Str {

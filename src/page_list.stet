@@ -1,13 +1,14 @@
 // Reads a list of pages, which has a line for each: `page TITLE`, or `facing TITLE` for one that
-// faces the page before it.
+// faces the page before it. Either word may be given a place, as in `page@center TITLE`.
 import unicode
-import ./order { Page }
+import ./order { Page, Place }
 
 pub data BadLine { line_number: Int, mistake: Mistake }
 
 pub table Mistake | message: LogLine {
   not_utf8        | "the text isn't UTF-8"
   unknown_word    | "expected `page TITLE` or `facing TITLE`"
+  unknown_place   | "expected left, right, inside-front, inside-back or center after the `@`"
   no_title        | "the page needs a title"
 }
 
@@ -23,17 +24,23 @@ const other_line_breaks: List<Text> = [
   "\u{2029}",
 ]
 
+fn parse_place(word: Str) -> Place {
+  Place.all.first_where(place => place.word == word) else fail Mistake.unknown_place
+}
+
 // Returns none for a comment or an empty line.
 fn parse_line(bytes: [u8]) -> Page? {
   text = bytes.utf8() else fail Mistake.not_utf8
   line = unicode.trim(text)
   if line.starts_with("#") { return none }
 
-  word = try unicode.words(line).first()
+  first_word = try unicode.words(line).first()
+  (word, place_word) = first_word.cut('@')
   if word is not "page" | "facing" { fail Mistake.unknown_word }
-  title = unicode.trim(line.trim_prefix(word))
+  place: Place? = if place_word is some(given) { parse_place(given) } else { none }
+  title = unicode.trim(line.trim_prefix(first_word))
   if title.is_empty() { fail Mistake.no_title }
-  Page { title, faces_previous: word == "facing" }
+  Page { title, faces_previous: word == "facing", place }
 }
 
 pub fn parse(input: [u8]) -> List<Page> {

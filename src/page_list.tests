@@ -16,6 +16,27 @@ test "any kind of space may follow a line's first word" {
     == [Page { title: "A" }, Page { title: "B C", faces_previous: true }]
 }
 
+test "a place follows the first word at once" {
+  expect parse(
+    "page@left A\npage@right B\npage@inside-front C\nfacing@inside-back D\npage@center E"
+  ).map(page => page.place) == [:left, :right, :inside_front, :inside_back, :center]
+  expect parse("facing@center\u{a0}A")
+    == [Page { title: "A", faces_previous: true, place: :center }]
+  expect parse("page@center") fails BadLine { line_number: 1, mistake: :no_title }
+  expect parse("pages@center A") fails BadLine { line_number: 1, mistake: :unknown_word }
+}
+
+test "anything else after that @ is bad input" {
+  place =
+    each("", "middle", "Left", "inside_front", "left@right", "left,center", "leftHymn", "@left")
+  expect parse("# Note\npage@{place} A") fails BadLine { line_number: 2, mistake: :unknown_place }
+}
+
+test "an @ in a title is just text" {
+  expect parse("page @left A\npage@left Tea@4")
+    == [Page { title: "@left A" }, Page { title: "Tea@4", place: :left }]
+}
+
 table Title | text: Str {
   plain     | "The Lord's Prayer"
   accented  | "Zoë, 1941–2026"
@@ -31,12 +52,13 @@ table Ending | text: Str {
   commented  | "\n# page Left out\n"
 }
 
-test "every page that is written is read back" (lines: List<(Title, Bool, Ending)>) {
+test "every page that is written is read back" (lines: List<(Title, Bool, Place?, Ending)>) {
   var text = "", expected = List<Page>()
-  for (title, faces_previous, ending) in lines {
+  for (title, faces_previous, place, ending) in lines {
     word = if faces_previous { "facing" } else { "page" }
-    text.add("{word} {title.text}{ending.text}")
-    expected.push(Page { title: title.text, faces_previous })
+    suffix = if place is some(given) { "@{given.word}" } else { "" }
+    text.add("{word}{suffix} {title.text}{ending.text}")
+    expected.push(Page { title: title.text, faces_previous, place })
   }
 
   expect parse(text) == expected
