@@ -70,7 +70,14 @@ pub fn impose(order: Order, stock: Stock, flip: Flip) -> PrintJob {
   assign(padding.pad(order, stock), flip)
 }
 
-spec fn half_sheets(job: PrintJob) -> Int { 2 * job.sheets.size + Int(job.loose_sheet is not none) }
+// Returns the sheets that the list would take without its places, or none if it has none.
+pub fn impose_without_places(order: Order, stock: Stock, flip: Flip) -> PrintJob? {
+  if order.has_places() { impose(order.without_places(), stock, flip) } else { none }
+}
+
+pub spec fn half_sheets(job: PrintJob) -> Int {
+  2 * job.sheets.size + Int(job.loose_sheet is not none)
+}
 
 // No paper is wasted: any other sheets that fold into a booklet that keeps the rules take as much.
 pub proof fn none_uses_less_paper(order: Order, stock: Stock, flip: Flip, rival: PrintJob) {

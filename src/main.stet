@@ -53,6 +53,7 @@ fn run(options: Options, order: Order) -> Text {
       order,
       imposition.impose(order, options.stock(), options.flip),
       options.flip,
+      imposition.impose_without_places(order, options.stock(), options.flip),
     )
   }
 
@@ -69,14 +70,12 @@ fn run(options: Options, order: Order) -> Text {
 
   flip = options.flip
   match options.command {
-    :sheets(_, sheets) => {
-      job = if sheets.is_old {
-        old_module.impose(order.pages.size, flip)
-      } else {
-        imposition.impose(order, options.stock(), flip)
-      }
-
-      report.describe_sheets(order, job, flip)
+    :sheets(_, sheets) if sheets.is_old =>
+      report.describe_sheets(order, old_module.impose(order.pages.size, flip), flip)
+    :sheets(_, _) => {
+      job = imposition.impose(order, options.stock(), flip)
+      without_places = imposition.impose_without_places(order, options.stock(), flip)
+      report.describe_sheets(order, job, flip, without_places)
     }
     :compare(_) => {
       old_booklet = old_module.impose(order.pages.size, flip).fold(flip)

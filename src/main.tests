@@ -347,6 +347,63 @@ test "on one sheet, the center spread is inside the covers" with scenarios {
   })
 }
 
+test "sheets says what it costs that a center page gets no loose sheet" with scenarios {
+  input = """
+    page In Loving Memory
+    page Psalm 23
+    page Order of Service
+    page@center Portrait
+    facing Her Life
+    page With Our Thanks
+    """
+  expected = """
+    Sheet  Side   Left                        Right
+    1      front  [6] With Our Thanks         [1] In Loving Memory
+    1      back   (blank)                     [2] Psalm 23 (upside down)
+    2      front  (blank)                     [3] Order of Service
+    2      back   [5] Her Life (upside down)  [4] Portrait (upside down)
+
+    Print on both sides, in landscape, flipping on the long edge.
+    Fold each sheet with its front outward, and nest them with sheet 1 outermost.
+    Draw a page upside down where it says so, and the flip will turn it upright.
+    Sheets needed: 2 with these places, 1.5 without.
+
+    The folded booklet keeps every rule.
+    """
+  with_tool(() => {
+    expect run_command("sheets --loose-center --flip long-edge -", input: input)
+      == printed(expected)
+  })
+}
+
+test "sheets says when the places take a loose sheet" with scenarios {
+  input = """
+    page In Loving Memory
+    page@right Order of Service
+    page@left Abide with Me
+    page With Our Thanks
+    """
+  expected = """
+    Sheet  Side   Left                             Right
+    1      front  [4] With Our Thanks              [1] In Loving Memory
+    1      back   (blank)                          (blank)
+    loose  front  [2] Order of Service
+    loose  back   [3] Abide with Me (upside down)
+
+    Print on both sides, in landscape, flipping on the short edge.
+    Fold each sheet with its front outward, and nest them with sheet 1 outermost.
+    Print the loose half sheet in portrait, also flipping on the short edge.
+    Lay it in the center, with its front toward the front cover.
+    Draw a page upside down where it says so, and the flip will turn it upright.
+    Sheets needed: 1.5 with these places, 1 without.
+
+    The folded booklet keeps every rule.
+    """
+  with_tool(() => {
+    expect run_command("sheets --loose-center -", input: input) == printed(expected)
+  })
+}
+
 test "an unknown place is bad input" with scenarios {
   with_tool(() => {
     input = "page In Loving Memory\npage@middle Portrait\npage With Our Thanks\n"

@@ -239,6 +239,12 @@ pub fn Order.new(pages: [Page]) -> Order {
 
 pub fn Order.back_cover(self) -> Size { @pages.size - 1 }
 
+pub fn Order.has_places(self) -> Bool { @pages.any(page => page.place is not none) }
+
+pub fn Order.without_places(self) -> Order {
+  Order { pages: @pages.map(page => Page { ..page, place: none }) }
+}
+
 pub fn Order.first_center(self) -> Size? { find_first_center(@pages) }
 
 // Two center pages face each other, even if they aren't marked.

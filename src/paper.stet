@@ -51,7 +51,7 @@ fn LooseSheet.back_as_read(self, flip: Flip) -> Panel {
   }
 }
 
-fn PrintJob.panel_count(self) -> Int {
+pub fn PrintJob.panel_count(self) -> Int {
   4 * @sheets.size + if @loose_sheet is none { 0 } else { 2 }
 }
 

@@ -127,6 +127,17 @@ fn instructions(job: PrintJob, flip: Flip) -> Text {
   text
 }
 
+fn sheet_count(job: PrintJob) -> Text {
+  if job.loose_sheet is none { "{job.sheets.size}" } else { "{job.sheets.size}.5" }
+}
+
+// The line is empty unless the places take more paper.
+fn cost_line(job: PrintJob, without_places: PrintJob?) -> Text {
+  plain = without_places else return ""
+  if job.panel_count() <= plain.panel_count() { return "" }
+  "Sheets needed: {sheet_count(job)} with these places, {sheet_count(plain)} without.\n"
+}
+
 spec fn is_side_row(row: [Text], number: Int, name: Str, side: Side) -> Bool {
   row.size == 4
     and row[0] == signed_decimal(number)
@@ -177,15 +188,24 @@ fn sheet_rows(pages: [Page], job: PrintJob) -> List<List<Text>> {
   rows
 }
 
-pub fn describe_sheets(order: Order, job: PrintJob, flip: Flip) -> Text {
+pub fn describe_sheets(
+  order: Order,
+  job: PrintJob,
+  flip: Flip,
+  without_places: PrintJob? = none,
+) -> Text {
   // The table and the instructions are for the very job and flip that the last line judges.
   claim result.starts_with(
-    columns.line_up(sheet_rows(order.pages, job)).bytes + "\n" + instructions(job, flip).bytes
+    columns.line_up(sheet_rows(order.pages, job)).bytes
+      + "\n"
+      + instructions(job, flip).bytes
+      + cost_line(job, without_places).bytes
   )
   claim result.ends_with("keeps every rule.\n") == rules.are_kept(order.pages, job.fold(flip))
 
   checked = verdict("The folded booklet", order, job.fold(flip))
-  "{columns.line_up(sheet_rows(order.pages, job))}\n{instructions(job, flip)}\n{checked}"
+  listed = columns.line_up(sheet_rows(order.pages, job))
+  "{listed}\n{instructions(job, flip)}{cost_line(job, without_places)}\n{checked}"
 }
 
 fn place_name(place: Place) -> Text {
