@@ -479,45 +479,101 @@ table Title | typed: Str            | shown: Str {
   verdict   | "keeps every rule."   | "keeps every rule."
 }
 
-type Item = single(Title) | pair(Title, Title)
+type Item = single(Title) | pair(Title, Title) | left(Title) | right(Title)
 type Items = List<Item> where it.size <= 40
 
-data Request { front: Title, inside: Items, back: Title, allows_loose: Bool, is_long_edge: Bool }
+type Center =
+  | single(Title)
+  | both(Title, Title)
+  | first_of_pair(Title, Title)
+  | second_of_pair(Title, Title)
 
-fn Request.lines(self) -> List<(Str, Title)> {
-  var lines: List<(Str, Title)> = [("page", @front)]
-  for item in @inside {
-    match item {
-      :single(title) => lines.push(("page", title))
-      :pair(left, right) => lines.extend([("page", left), ("facing", right)])
-    }
+data Request {
+  front: Title,
+  inside_front: Title?,
+  inside: Items,
+  center: (Center, Items)?,  // with the items that follow it
+  inside_back: Title?,
+  back: Title,
+  keeps_places: Bool,
+  allows_loose: Bool,
+  is_long_edge: Bool,
+}
+
+// A line has its first word, its place or "", and its title.
+type Line = (Text, Text, Title)
+
+table item_lines(item: Item) -> List<Line> {
+  :single(title)     => [("page", "", title)]
+  :pair(left, right) => [("page", "", left), ("facing", "", right)]
+  :left(title)       => [("page", "@left", title)]
+  :right(title)      => [("page", "@right", title)]
+}
+
+table center_lines(center: Center) -> List<Line> {
+  :single(title)               => [("page", "@center", title)]
+  :both(left, right)           => [("page", "@center", left), ("page", "@center", right)]
+  :first_of_pair(left, right)  => [("page", "@center", left), ("facing", "", right)]
+  :second_of_pair(left, right) => [("page", "", left), ("facing", "@center", right)]
+}
+
+fn Request.lines(self) -> List<Line> {
+  var lines: List<Line> = [("page", "", @front)]
+  if @inside_front is some(title) { lines.push(("page", "@inside-front", title)) }
+  for item in @inside { lines.append(item_lines(item)) }
+  if @center is some((center, after)) {
+    lines.append(center_lines(center))
+    for item in after { lines.append(item_lines(item)) }
   }
 
-  lines + [("page", @back)]
+  if @inside_back is some(title) { lines.push(("page", "@inside-back", title)) }
+  lines.push(("page", "", @back))
+  if not @keeps_places {
+    for edit line in lines { line.1 = "" }
+  }
+
+  lines
 }
 
 fn Request.page_names(self) -> List<Text> {
   lines = @lines()
-  List.filled_by(lines.size, at => "[{at + 1}] {lines[at].1.shown}")
+  List.filled_by(lines.size, at => "[{at + 1}] {lines[at].2.shown}")
 }
 
 fn Request.output_of(self, command: Str) -> Text {
   loose = if @allows_loose { "--loose-center " } else { "" }
   flip = if @is_long_edge { "long-edge" } else { "short-edge" }
-  input = @lines().map(((word, title)) => "{word} {title.typed}\n").join("")
+  input = @lines().map(((word, place, title)) => "{word}{place} {title.typed}\n").join("")
   ran = run_command("{command} {loose}--flip {flip} -", input: input)
   expect ran.exit_code == 0 and ran.stderr == ""
   ran.stdout
 }
 
-// Returns the complaints that a person with the list in hand would have about covers and pairs.
+fn place_complaint(spreads: [List<Text>], name: Str, place: Str) -> Text? {
+  match place {
+    "@left" if not spreads.any(spread => spread[0] == name) => "isn't on a left-hand page"
+    "@right" if not spreads.any(spread => spread[1] == name) => "isn't on a right-hand page"
+    "@inside-front" if spreads[0][0] != name => "isn't inside the front cover"
+    "@inside-back" if spreads[spreads.size - 1][1] != name => "isn't inside the back cover"
+    "@center" if spreads.size % 2 == 0 or not spreads[spreads.size / 2].has(name) =>
+      "isn't on the center spread"
+    else => none
+  }
+}
+
+// Returns the complaints that a person with the list in hand would have about covers, pairs and
+// places.
 fn Request.complaints(self, booklet: [Text]) -> List<Text> {
   names = @page_names()
-  spreads = booklet[1..booklet.size - 1].chunks(2)
+  spreads = booklet[1..booklet.size - 1].chunks(2).map(spread => copy spread)
   var complaints = List<Text>()
-  for at, (word, _) in @lines() {
+  for at, (word, place, _) in @lines() {
     if word == "facing" and not spreads.any(spread => spread == names[at - 1..at + 1]) {
       complaints.push("{names[at]} doesn't face the page before it")
+    }
+
+    if place_complaint(spreads, names[at], place) is some(complaint) {
+      complaints.push("{names[at]} {complaint}")
     }
   }
 
@@ -546,6 +602,24 @@ test "a booklet made from the printed table keeps every rule" (request: Request)
     expect plan.contains("flipping on the long edge") == request.is_long_edge
     expect plan.contains("flipping on the short edge") != request.is_long_edge
     expect request.allows_loose or not plan.contains("loose")
+  })
+}
+
+test "the cost is printed exactly if the places make the table longer" (request: Request)
+    with scenarios {
+  with_tool(() => {
+    plan = request.output_of("sheets")
+    sheets = F64(make_booklet(plan).size) / 4.0
+    without =
+      F64(make_booklet(Request { ..request, keeps_places: false }.output_of("sheets")).size) / 4.0
+    cost = if sheets > without {
+      "Sheets needed: {sheets} with these places, {without} without.\n"
+    } else {
+      ""
+    }
+
+    expect plan.ends_with("turn it upright.\n{cost}\nThe folded booklet keeps every rule.\n")
+    expect not request.output_of("sheets --old").contains("Sheets needed")
   })
 }
 
