@@ -38,18 +38,6 @@ fn is_facing_previous(booklet: [Panel], position: Size, page: Size) -> Bool {
     and left == page - 1
 }
 
-fn is_at_place(booklet: [Panel], position: Size, place: Place) -> Bool {
-  if position == 0 or position == booklet.size - 1 { return false }
-
-  match place {
-    :left => position % 2 == 1
-    :right => position % 2 == 0
-    :inside_front => position == 1
-    :inside_back => position == booklet.size - 2
-    :center => booklet.size % 4 == 0 and (position + 1) / 2 == booklet.size / 4
-  }
-}
-
 // Every page in the booklet must be one of the order's.
 pub fn find(order: Order, booklet: [Panel]) -> List<Fault> {
   claim result.is_empty() == rules.are_kept(order.pages, booklet)
@@ -100,7 +88,7 @@ pub fn find(order: Order, booklet: [Panel]) -> List<Fault> {
       faults.push(Fault { page, kind: :facing_apart })
     }
 
-    if order.pages[page].place is some(place) and not is_at_place(booklet, position, place) {
+    if order.pages[page].place is some(place) and not place.includes(position, booklet.size) {
       faults.push(Fault { page, kind: :out_of_place(place) })
     }
 

@@ -9,6 +9,19 @@ pub table Place | word: Str      | phrase: Str {
   center        | "center"       | "on the center spread"
 }
 
+// Whether this position is in the place, in a booklet of `size` panels.
+pub fn Place.includes(self, position: Size, size: Size) -> Bool {
+  if position == 0 or position >= size - 1 { return false }
+
+  match self {
+    :left => position % 2 == 1
+    :right => position % 2 == 0
+    :inside_front => position == 1
+    :inside_back => position == size - 2
+    :center => size % 4 == 0 and (position + 1) / 2 == size / 4
+  }
+}
+
 pub data Page { title: Text, faces_previous: Bool = false, place: Place? = none }
 
 // Each case holds the index of a page.

@@ -73,6 +73,17 @@ fn pad_around(order: Order, center: Size) -> List<Panel> {
   if rank(on_left) < rank(on_right) { on_left } else { on_right }
 }
 
+fn keeps_places(order: Order, booklet: [Panel]) -> Bool {
+  for position, panel in booklet {
+    page = panel.page() else continue
+    if order.pages[page].place is some(place) and not place.includes(position, booklet.size) {
+      return false
+    }
+  }
+
+  true
+}
+
 // Returns the pages in reading order, with blanks among them.
 pub fn pad(order: Order, stock: Stock) -> List<Panel> {
   claim rules.are_kept(order.pages, result)
@@ -84,6 +95,12 @@ pub fn pad(order: Order, stock: Stock) -> List<Panel> {
     if rules.are_kept(order.pages, rival) and stock.can_make(rival.size) {
       result.size <= rival.size
     }
+  }
+
+  // Places that the usual booklet keeps anyway don't move its blanks.
+  if order.has_places() {
+    usual = with_blanks(find_positions(order.without_places(), stock))
+    if keeps_places(order, usual) { return usual }
   }
 
   if order.first_center() is some(center) { return pad_around(order, center) }

@@ -79,6 +79,11 @@ test "a center page never gets a loose sheet" {
   expect placed("......", "..cc..", :loose_center_allowed) == panels("1  _ 2  3 4  5 _  6")
 }
 
+test "a place that is kept anyway changes nothing" {
+  expect placed(".<>.....<>.", "....l......") == padded(".<>.....<>.")
+  expect placed("...", ".c.") == padded("...")
+}
+
 // Returns every way to finish a booklet in exactly `size` panels that keeps the spec's rules.
 fn completions(marks: Str, begun: List<Panel>, next_page: Size, size: Int) -> List<List<Panel>> {
   if marks.size - next_page > size - begun.size { return [] }
@@ -188,6 +193,9 @@ fn expect_best_booklet(pages: [Page], stock: Stock) {
   booklet = pad(order, stock)
   expect least == booklet.size
   expect score_of(pages, booklet) == best_score(pages, booklet.size)
+
+  usual = pad(order.without_places(), stock)
+  if score_of(pages, usual) is not none { expect booklet == usual }
 }
 
 // Returns every list of this many pages, with any marks and places.
