@@ -58,7 +58,8 @@ pub fn find(order: Order, booklet: [Panel]) -> List<Fault> {
       == (booklet.first()?.page() == 0
         and rules.shows_only_upright_pages(order.pages, booklet[..position])
         and rules.is_in_reading_order(booklet[..position])
-        and rules.has_facing_pages_together(order.pages, booklet[..position]))
+        and rules.has_facing_pages_together(order.pages, booklet[..position])
+        and rules.has_pages_in_place_before(order.pages, booklet, position))
     invariant every fault: Fault {
       faults.has(fault)
         == ((fault == Fault { page: 0, kind: :cover_inside } and booklet.first()?.page() != 0)

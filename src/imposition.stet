@@ -60,9 +60,6 @@ pub fn impose(order: Order, stock: Stock, flip: Flip) -> PrintJob {
   claim result.sheets.size >= 1
   claim if stock == :folded_only { result.loose_sheet is none }
 
-  // Nothing lies over a page in the center.
-  claim if order.pages.any(page => page.place == :center) { result.loose_sheet is none }
-
   // An order that wasn't refused always gets its sheets.
   claim never panics
   claim terminates
@@ -72,6 +69,9 @@ pub fn impose(order: Order, stock: Stock, flip: Flip) -> PrintJob {
 
 // Returns the sheets that the list would take without its places, or none if it has none.
 pub fn impose_without_places(order: Order, stock: Stock, flip: Flip) -> PrintJob? {
+  claim (result is none) == every page in order.pages { page.place is none }
+  claim if result is some(job) { job == impose(order.without_places(), stock, flip) }
+
   if order.has_places() { impose(order.without_places(), stock, flip) } else { none }
 }
 
@@ -85,4 +85,23 @@ pub proof fn none_uses_less_paper(order: Order, stock: Stock, flip: Flip, rival:
   require rules.are_kept(order.pages, rival.fold(flip))
 
   claim half_sheets(impose(order, stock, flip)) <= half_sheets(rival)
+}
+
+// No join cuts a center page, and nothing lies over it. This goes by the sheets and not by the
+// positions, as a check on what the rules take the center to be.
+pub proof fn center_is_on_innermost_back(order: Order, stock: Stock, flip: Flip, page: Size) {
+  require page < order.pages.size, order.pages[page].place == :center
+
+  spec job = impose(order, stock, flip)
+  claim job.loose_sheet is none
+  claim job.sheets.last() is some(innermost)
+    and (innermost.back.left.page() == page or innermost.back.right.page() == page)
+}
+
+// Likewise, a page inside a cover is printed on the back of the covers' own sheet.
+pub proof fn inside_cover_is_on_outermost_back(order: Order, stock: Stock, flip: Flip, page: Size) {
+  require page < order.pages.size, order.pages[page].place is some(:inside_front | :inside_back)
+
+  claim impose(order, stock, flip).sheets.first() is some(outermost)
+    and (outermost.back.left.page() == page or outermost.back.right.page() == page)
 }

@@ -52,13 +52,13 @@ pub spec fn is_free_of_conflict(pages: [Page]) -> Bool {
     and every page in 0..pages.size { can_face(pages, page) and can_be_placed(pages, page) }
 }
 
-spec fn can_face(pages: [Page], page: Int) -> Bool {
+pub spec fn can_face(pages: [Page], page: Int) -> Bool {
   if is_marked(pages, page) {
     2 <= page < pages.size - 1 and not is_marked(pages, page - 1)
   }
 }
 
-spec fn can_be_placed(pages: [Page], page: Size) -> Bool {
+pub spec fn can_be_placed(pages: [Page], page: Size) -> Bool {
   if pages.get(page)?.place is some(place) {
     0 < page < pages.size - 1 and match place {
       :left => not is_marked(pages, page)
@@ -255,6 +255,8 @@ pub fn Order.back_cover(self) -> Size { @pages.size - 1 }
 pub fn Order.has_places(self) -> Bool { @pages.any(page => page.place is not none) }
 
 pub fn Order.without_places(self) -> Order {
+  claim result.pages == @pages.map(page => Page { ..page, place: none })
+
   Order { pages: @pages.map(page => Page { ..page, place: none }) }
 }
 
@@ -279,4 +281,15 @@ pub fn Order.must_be_on_left(self, page: Size) -> Bool {
 
 pub fn Order.must_be_on_right(self, page: Size) -> Bool {
   page == 0 or @faces_next(page - 1) or @pages[page].place is some(:right | :inside_back)
+}
+
+// A page has one side at most, and pages that are tied have a side each.
+pub proof fn sides_agree(order: Order, page: Size) {
+  require page < order.pages.size
+
+  claim not (order.must_be_on_left(page) and order.must_be_on_right(page))
+  claim if page < order.back_cover() and order.is_tied_to_next(page) {
+    (order.must_be_on_left(page) and order.must_be_on_right(page + 1))
+      or (order.must_be_on_right(page) and order.must_be_on_left(page + 1))
+  }
 }

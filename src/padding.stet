@@ -1,8 +1,10 @@
 // The new version's padding, which decides where the blanks go.
+part least_paper
+
 import ./order { Order }
 import ./paper { Panel }
-import ./rules
-import ./spacing { Pin }
+import ./rules { locate, position_of }
+import ./spacing { Pin, earliest_at, follows, are_all_tied, spread_at, suits }
 
 // The paper that a booklet may be made of.
 pub table Stock        | panel_step: Int {
@@ -17,20 +19,81 @@ spec fn Stock.can_make(self, panel_count: Int) -> Bool {
 
 const front_cover = Pin { page: 0, position: 0 }
 
-// Returns each page's position, on the least paper, if no page is in the center.
-fn find_positions(order: Order, stock: Stock) -> List<Int> {
+fn with_blanks(positions: [Int]) -> List<Panel> {
+  proved require positions.size >= 1, is_rising(positions)
+  claim shows(result, positions, positions.size)
+
+  var booklet = List.filled(positions[positions.size - 1] + 1, Panel.blank)
+  for page, position in positions {
+    invariant shows(booklet, positions, page)
+
+    booklet[position] = :upright(page)
+  }
+
+  booklet
+}
+
+fn pad_without_center(order: Order, stock: Stock) -> List<Panel> {
+  proved require every page in order.pages { page.place != :center }
+  claim rules.are_kept(order.pages, result) and stock.can_make(result.size)
+  claim rules.has_no_early_empty_spread(result) or rules.may_have_early_empty_spreads(order.pages)
+  claim every rival: List<Panel> {
+    if rules.are_kept(order.pages, rival) and stock.can_make(rival.size) {
+      result.size <= rival.size
+    }
+  } by {
+    locate(order.pages, rival, 0)
+    locate(order.pages, rival, order.back_cover())
+    none_is_tighter(order, rival, front_cover, order.back_cover())
+  }
+
+  claim never panics
+
   needed = spacing.earliest_position(order, front_cover, order.back_cover()) + 1
   size = max(needed, 4).round_up(stock.panel_step)
 
   var positions = List.filled(order.pages.size, 0)
   back_cover = Pin { page: order.back_cover(), position: size - 1 }
   spacing.space_out(order, front_cover, back_cover, edit positions)
-  positions
+
+  proof layout_rises(order, positions)
+  booklet = with_blanks(positions)
+  proof layout_keeps_rules(order, positions, booklet)
+  prove rules.may_have_early_empty_spreads(order.pages)
+    or order.pages.size == 2
+    or not order.is_tied_to_next(order.back_cover() - 1)
+  prove if not rules.may_have_early_empty_spreads(order.pages) {
+    rules.has_no_early_empty_spread(booklet)
+  } by {
+    no_spread_is_skipped(positions, booklet, order.back_cover() - 1)
+  }
+
+  booklet
 }
 
-// Returns each page's position, on the least paper that has this page on the center spread. `inner`
-// has the position that it would take in a booklet of one sheet, which is 1 or 2.
-fn positions_around(order: Order, inner: Pin) -> List<Int> {
+// Uses the least paper that has the first center page on one side of the center spread. `inner` has
+// the position that it would take in a booklet of one sheet, which is 1 or 2.
+fn pad_around(order: Order, inner: Pin) -> List<Panel> {
+  proved require is_first_center(order, inner.page),
+    1 <= inner.position <= 2,
+    suits(order, inner.page, inner.position)
+  claim rules.are_kept(order.pages, result) and result.size >= 4 and result.size % 4 == 0
+  claim every rival: List<Panel> {
+    if rules.are_kept(order.pages, rival)
+        and rival.size % 2 == 0
+        and position_of(rival, inner.page) % 2 == inner.position % 2 {
+      result.size <= rival.size
+    }
+  } by {
+    locate(order.pages, rival, 0)
+    locate(order.pages, rival, inner.page)
+    locate(order.pages, rival, order.back_cover())
+    none_is_tighter(order, rival, front_cover, inner.page)
+    none_is_tighter(order, rival, inner, order.back_cover())
+  }
+
+  claim never panics
+
   // Each sheet that's wrapped around that one adds two panels to either half.
   needed_before = spacing.earliest_position(order, front_cover, inner.page) - inner.position
   needed_after = spacing.earliest_position(order, inner, order.back_cover()) - 3
@@ -39,14 +102,14 @@ fn positions_around(order: Order, inner: Pin) -> List<Int> {
   var positions = List.filled(order.pages.size, 0)
   center = Pin { page: inner.page, position: inner.position + added }
   back_cover = Pin { page: order.back_cover(), position: 3 + 2 * added }
+  proof earliest_moves_with_pin(order, inner, center, order.back_cover())
+  proof ties_mean_one_sheet(order, inner)
   spacing.space_out(order, front_cover, center, edit positions)
   spacing.space_out(order, center, back_cover, edit positions)
-  positions
-}
 
-fn with_blanks(positions: [Int]) -> List<Panel> {
-  var booklet = List.filled(positions[positions.size - 1] + 1, Panel.blank)
-  for page, position in positions { booklet[position] = :upright(page) }
+  proof layout_rises(order, positions)
+  booklet = with_blanks(positions)
+  proof layout_keeps_rules(order, positions, booklet)
   booklet
 }
 
@@ -60,21 +123,36 @@ fn rank(booklet: [Panel]) -> (Int, Int, List<Bool>, Int) {
   (booklet.size, are_empty.count(is_empty => is_empty), are_empty, printed_inside_covers)
 }
 
-fn pad_around(order: Order, center: Size) -> List<Panel> {
+fn pad_with_center(order: Order, center: Size) -> List<Panel> {
+  proved require is_first_center(order, center)
+  claim rules.are_kept(order.pages, result) and result.size >= 4 and result.size % 4 == 0
+  claim every rival: List<Panel> {
+    if rules.are_kept(order.pages, rival) and rival.size % 2 == 0 { result.size <= rival.size }
+  } by {
+    rival_has_page_on_its_side(order, rival, center)
+  }
+
+  claim never panics
+
   left = Pin { page: center, position: 1 }
   right = Pin { page: center, position: 2 }
-  if order.must_be_on_left(center) { return with_blanks(positions_around(order, left)) }
+  if order.must_be_on_left(center) { return pad_around(order, left) }
 
-  on_right = with_blanks(positions_around(order, right))
+  on_right = pad_around(order, right)
   if order.must_be_on_right(center) { return on_right }
 
   // A tie goes to the right, since readers are used to a blank on the left.
-  on_left = with_blanks(positions_around(order, left))
+  on_left = pad_around(order, left)
   if rank(on_left) < rank(on_right) { on_left } else { on_right }
 }
 
 fn keeps_places(order: Order, booklet: [Panel]) -> Bool {
+  proved require rules.shows_only_upright_pages(order.pages, booklet)
+  claim result == rules.has_pages_in_place_before(order.pages, booklet, booklet.size)
+
   for position, panel in booklet {
+    invariant rules.has_pages_in_place_before(order.pages, booklet, position)
+
     page = panel.page() else continue
     if order.pages[page].place is some(place) and not place.includes(position, booklet.size) {
       return false
@@ -99,10 +177,10 @@ pub fn pad(order: Order, stock: Stock) -> List<Panel> {
 
   // Places that the usual booklet keeps anyway don't move its blanks.
   if order.has_places() {
-    usual = with_blanks(find_positions(order.without_places(), stock))
+    usual = pad_without_center(order.without_places(), stock)
     if keeps_places(order, usual) { return usual }
   }
 
-  if order.first_center() is some(center) { return pad_around(order, center) }
-  with_blanks(find_positions(order, stock))
+  if order.first_center() is some(center) { return pad_with_center(order, center) }
+  pad_without_center(order, stock)
 }

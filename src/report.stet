@@ -2,6 +2,7 @@
 import ./columns
 import ./comparison { Place, Stop, View }
 import ./faults
+import ./imposition { half_sheets }
 import ./order { Conflict, Order, Page, has_conflict }
 import ./paper { Flip, Panel, PrintJob, Side }
 import ./rules
@@ -131,8 +132,11 @@ fn sheet_count(job: PrintJob) -> Text {
   if job.loose_sheet is none { "{job.sheets.size}" } else { "{job.sheets.size}.5" }
 }
 
-// The line is empty unless the places take more paper.
 fn cost_line(job: PrintJob, without_places: PrintJob?) -> Text {
+  // There is a line exactly if the places take more paper.
+  claim result.is_empty()
+    != (without_places is some(other) and half_sheets(job) > half_sheets(other))
+
   plain = without_places else return ""
   if job.panel_count() <= plain.panel_count() { return "" }
   "Sheets needed: {sheet_count(job)} with these places, {sheet_count(plain)} without.\n"

@@ -1,7 +1,7 @@
 // What the spec asks of a folded booklet, as terms for claims. None of this is built, and it is
 // kept apart from the code in faults.stet so that one slip can't change both.
 import ./faults { Fault }
-import ./order { Conflict, Page, Place, has_conflict, is_free_of_conflict }
+import ./order { Conflict, Page, Place, can_be_placed, can_face, has_conflict, is_free_of_conflict }
 import ./paper { Panel }
 
 pub spec fn are_kept(pages: [Page], booklet: [Panel]) -> Bool {
@@ -10,7 +10,7 @@ pub spec fn are_kept(pages: [Page], booklet: [Panel]) -> Bool {
     and is_in_reading_order(booklet)
     and has_covers_outside(pages, booklet)
     and has_facing_pages_together(pages, booklet)
-    and has_pages_in_place(pages, booklet)
+    and has_pages_in_place_before(pages, booklet, booklet.size)
 }
 
 pub spec fn shows_every_page(pages: [Page], booklet: [Panel]) -> Bool {
@@ -54,8 +54,8 @@ pub spec fn has_facing_pages_together(pages: [Page], booklet: [Panel]) -> Bool {
   }
 }
 
-pub spec fn has_pages_in_place(pages: [Page], booklet: [Panel]) -> Bool {
-  every position in 0..booklet.size {
+pub spec fn has_pages_in_place_before(pages: [Page], booklet: [Panel], end: Int) -> Bool {
+  every position in 0..min(end, booklet.size) {
     if booklet[position] is :upright(page)
         and page < pages.size
         and pages[page].place is some(place) {
@@ -134,11 +134,66 @@ spec fn is_shown_before(booklet: [Panel], end: Int, page: Int) -> Bool {
   any position in 0..end { is_shown_at(booklet, position, page) }
 }
 
+pub spec fn position_of(booklet: [Panel], page: Int) -> Int {
+  opaque
+
+  booklet.find_where(panel => panel is :upright(shown) and shown == page) else -1
+}
+
+// What the rules say of one page's position.
+pub proof fn locate(pages: [Page], booklet: [Panel], page: Int) {
+  require are_kept(pages, booklet), 0 <= page < pages.size
+
+  spec position = position_of(booklet, page)
+  claim 0 <= position < booklet.size
+  claim (position == 0) == (page == 0)
+  claim (position == booklet.size - 1) == (page == pages.size - 1)
+  claim every earlier in 0..page { position_of(booklet, earlier) < position }
+  claim if pages[page].faces_previous {
+    page > 0 and position % 2 == 0 and position_of(booklet, page - 1) == position - 1
+  }
+
+  claim if pages[page].place is some(place) { is_in_place(place, position, booklet.size) }
+
+  prove every other in 0..pages.size {
+    0 <= position_of(booklet, other) < booklet.size
+      and booklet[position_of(booklet, other)] is :upright(shown)
+      and shown == other
+  } by {
+    unfold position_of(booklet, other)
+  }
+}
+
 // Nobody is turned away who could have had a booklet, on any amount of paper.
 pub proof fn only_the_impossible_is_refused(pages: [Page], booklet: [Panel]) {
   require booklet.size % 2 == 0, are_kept(pages, booklet)
 
   claim is_free_of_conflict(pages)
+
+  if pages.size > 0 { locate(pages, booklet, 0) }
+  prove every page in 0..pages.size { can_face(pages, page) and can_be_placed(pages, page) } by {
+    page_has_no_conflict(pages, booklet, page)
+  }
+}
+
+proof fn page_has_no_conflict(pages: [Page], booklet: [Panel], page: Size) {
+  require booklet.size % 2 == 0, are_kept(pages, booklet), page < pages.size
+
+  claim can_face(pages, page)
+  claim can_be_placed(pages, page)
+
+  locate(pages, booklet, page)
+  if page >= 1 { locate(pages, booklet, page - 1) }
+  if page >= 2 { locate(pages, booklet, page - 2) }
+  if page + 1 < pages.size { locate(pages, booklet, page + 1) }
+  if page + 2 < pages.size { locate(pages, booklet, page + 2) }
+  prove if pages[page].place == :center {
+    every earlier in 0..page - 1 { pages[earlier].place != :center }
+  } by {
+    prove every earlier in 0..page - 1 { pages[earlier].place != :center } by {
+      locate(pages, booklet, earlier)
+    }
+  }
 }
 
 // Nobody is sent to change a mark for nothing: any one conflict rules out every booklet, whatever

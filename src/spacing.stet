@@ -1,9 +1,9 @@
 // Spaces pages out between two whose positions are settled. A position counts panels from the front
 // cover, which is at 0, so each spread is an odd position and the next one.
-import ./order { Order }
+import ./order { Order, sides_agree }
 
 // A page whose position is settled.
-pub data Pin { page: Size, position: Int }
+pub data Pin { page: Size, position: Size }
 
 // What the pages before a page leave open to it.
 data Leeway {
@@ -19,6 +19,57 @@ pub fn is_on_its_side(order: Order, page: Size, position: Int) -> Bool {
   not if is_on_left(position) { order.must_be_on_right(page) } else { order.must_be_on_left(page) }
 }
 
+// The page comes after the previous one, on its own side, and with no blank between if they're
+// tied.
+pub spec fn follows(order: Order, page: Size, previous: Int, position: Int) -> Bool {
+  1 <= page < order.pages.size
+    and previous < position
+    and suits(order, page, position)
+    and if order.is_tied_to_next(page - 1) { position == previous + 1 }
+}
+
+pub spec fn suits(order: Order, page: Size, position: Int) -> Bool {
+  page < order.pages.size
+    and position >= 0
+    and if position % 2 == 1 {
+      not order.must_be_on_right(page)
+    } else {
+      not order.must_be_on_left(page)
+    }
+}
+
+pub spec fn earliest_at(order: Order, from: Pin, page: Size) -> Int {
+  claim if page >= from.page {
+    page - from.page <= result - from.position <= 2 * (page - from.page)
+  }
+
+  claim if from.page < page < order.pages.size { suits(order, page, result) }
+
+  if page <= from.page { return from.position }
+  if page < order.pages.size { proof sides_agree(order, page) }
+  next = earliest_at(order, from, page - 1) + 1
+  if suits(order, page, next) { next } else { next + 1 }
+}
+
+pub spec fn are_all_tied(order: Order, first: Size, last: Size) -> Bool {
+  last < order.pages.size and every page in first..last { order.is_tied_to_next(page) }
+}
+
+pub spec fn spread_at(position: Int) -> Int { (position + 1) / 2 }
+
+spec fn is_leeway(order: Order, from: Pin, page: Size, leeway: Leeway) -> Bool {
+  leeway.earliest == earliest_at(order, from, page)
+    and leeway.earliest <= leeway.latest <= from.position + 3 * (page - from.page)
+    and (page == from.page or leeway.roomy >= leeway.earliest + 2)
+    and suits(order, page, leeway.earliest)
+    and suits(order, page, leeway.latest)
+}
+
+spec fn is_next_leeway(order: Order, page: Size, previous: Leeway, leeway: Leeway) -> Bool {
+  follows(order, page, previous.latest, leeway.latest)
+    and spread_at(leeway.latest) <= spread_at(previous.latest) + 1
+}
+
 fn earliest_after(order: Order, page: Size, previous: Int) -> Int {
   if is_on_its_side(order, page, previous + 1) { previous + 1 } else { previous + 2 }
 }
@@ -31,8 +82,17 @@ fn latest_after(order: Order, page: Size, previous: Int) -> Int {
 }
 
 pub fn earliest_position(order: Order, from: Pin, page: Size) -> Int {
-  var position = from.position
-  for passed in from.page..page { position = earliest_after(order, passed + 1, position) }
+  proved require from.page <= page < order.pages.size
+  claim result == earliest_at(order, from, page)
+  claim never panics
+
+  var position: Int = from.position
+  for passed in from.page..page {
+    invariant position == earliest_at(order, from, passed)
+
+    position = earliest_after(order, passed + 1, position)
+  }
+
   position
 }
 
@@ -50,12 +110,33 @@ fn page_moved_by_front_blank(order: Order) -> Size? {
 
 // Returns the leeway of each page in `from.page..end`.
 fn find_leeways(order: Order, from: Pin, end: Size) -> List<Leeway> {
+  proved require from.page < end <= order.pages.size, suits(order, from.page, from.position)
+  claim result.size == end - from.page
+  claim result[0].latest == from.position
+  claim every page in from.page..end { is_leeway(order, from, page, result[page - from.page]) }
+  claim every page in from.page + 1..end {
+    is_next_leeway(order, page, result[page - from.page - 1], result[page - from.page])
+  }
+
+  claim never panics
+
   moved = if from.page == 0 { page_moved_by_front_blank(order) } else { none }
   start = from.position
   var leeways: List<Leeway> = [
     Leeway { earliest: start, latest: start, roomy: start, can_share: false },
   ]
   for page in from.page + 1..end {
+    invariant leeways.size == page - from.page and leeways[0].latest == from.position
+    invariant every done in from.page..page {
+      is_leeway(order, from, done, leeways[done - from.page])
+    }
+
+    invariant every done in from.page + 1..page {
+      is_next_leeway(order, done, leeways[done - from.page - 1], leeways[done - from.page])
+    }
+
+    proof sides_agree(order, page - 1)
+    proof sides_agree(order, page)
     previous = leeways[leeways.size - 1]
     earliest = earliest_after(order, page, previous.earliest)
     kept_for_front = if moved is some(first) and page >= first { 2 } else { 0 }
@@ -78,6 +159,20 @@ fn find_leeways(order: Order, from: Pin, end: Size) -> List<Leeway> {
 // gets a spread to itself. A single blank is passed on toward the front, unless it can go inside
 // the back cover.
 fn choose_position(order: Order, page: Size, next: Int, leeway: Leeway) -> Int {
+  proved require page < order.back_cover(), suits(order, page + 1, next)
+  proved require suits(order, page, leeway.earliest), suits(order, page, leeway.latest)
+  proved require leeway.earliest < next,
+    leeway.earliest <= leeway.latest,
+    leeway.earliest + 2 <= leeway.roomy
+  claim result >= leeway.earliest
+    and suits(order, page, result)
+    and follows(order, page + 1, result, next)
+  claim order.is_tied_to_next(page) or result <= leeway.latest
+  claim spread_at(result) >= min(spread_at(next) - 1, spread_at(leeway.latest))
+  claim never panics
+
+  proof sides_agree(order, page)
+  proof sides_agree(order, page + 1)
   if order.is_tied_to_next(page) { return next - 1 }
 
   parts_from_next = not is_on_left(next) and next - 1 >= leeway.roomy
@@ -97,10 +192,54 @@ fn choose_position(order: Order, page: Size, next: Int, leeway: Leeway) -> Int {
 // Sets the positions of the two pins, and of the pages between. It works from the back, so that
 // spare blanks come late.
 pub fn space_out(order: Order, from: Pin, to: Pin, edit positions: List<Int>) {
+  proved require from.page < to.page < order.pages.size, positions.size == order.pages.size
+  proved require suits(order, from.page, from.position), suits(order, to.page, to.position)
+  proved require earliest_at(order, from, to.page) <= to.position
+  proved require if are_all_tied(order, from.page, to.page) {
+    to.position - from.position == to.page - from.page
+  }
+
+  claim positions.size == order.pages.size
+  claim positions[from.page] == from.position and positions[to.page] == to.position
+  claim every page in from.page + 1..to.page + 1 {
+    follows(order, page, positions[page - 1], positions[page])
+  }
+
+  claim every page in 0..from.page { positions[page] == (old positions)[page] }
+
+  // Unless the last two pages are tied, spreads are only left empty between them.
+  claim positions[to.page - 1] >= earliest_at(order, from, to.page - 1)
+  claim if not order.is_tied_to_next(to.page - 1) {
+    every page in from.page + 1..to.page {
+      spread_at(positions[page]) <= spread_at(positions[page - 1]) + 1
+    }
+  }
+
+  claim never panics
+
   leeways = find_leeways(order, from, to.page)
   positions[from.page] = from.position
   positions[to.page] = to.position
   for page in reverse from.page + 1..to.page {
+    invariant positions.size == order.pages.size
+    invariant positions[from.page] == from.position and positions[to.page] == to.position
+    invariant every before in 0..from.page { positions[before] == (old positions)[before] }
+    invariant positions[page] >= earliest_at(order, from, page)
+      and suits(order, page, positions[page])
+    invariant page == to.page or positions[to.page - 1] >= earliest_at(order, from, to.page - 1)
+    invariant every done in page + 1..to.page + 1 {
+      follows(order, done, positions[done - 1], positions[done])
+    }
+
+    // Only a tie to the last page can hold one beyond its latest position.
+    invariant (page < to.page and positions[page] <= leeways[page - from.page].latest)
+      or (are_all_tied(order, page, to.page) and to.position - positions[page] == to.page - page)
+    invariant if not order.is_tied_to_next(to.page - 1) {
+      every done in page + 1..to.page {
+        spread_at(positions[done]) <= spread_at(positions[done - 1]) + 1
+      }
+    }
+
     positions[page] = choose_position(order, page, positions[page + 1], leeways[page - from.page])
   }
 }
