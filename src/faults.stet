@@ -105,7 +105,6 @@ pub fn find(order: Order, booklet: [Panel]) -> List<Fault> {
   spec was_faultless = faults.is_empty()
   spec found_so_far = faults
   for page in 0..order.pages.size {
-    invariant are_counted_once(faults)
     invariant every fault: Fault {
       faults.has(fault)
         == (found_so_far.has(fault)

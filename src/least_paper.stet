@@ -19,20 +19,6 @@ proof fn layout_rises(order: Order, positions: [Int]) {
   require is_layout(order, positions)
 
   claim is_rising(positions)
-
-  prove every end in 1..=positions.size { is_rising(positions[..end]) } by {
-    rises_up_to(order, positions, end)
-  }
-
-  prove positions[..positions.size] == positions
-}
-
-proof fn rises_up_to(order: Order, positions: [Int], end: Int) {
-  require is_layout(order, positions), 1 <= end <= positions.size
-
-  claim is_rising(positions[..end])
-
-  if end > 1 { rises_up_to(order, positions, end - 1) }
 }
 
 // The booklet has the first `count` pages at their positions, and is otherwise blank.
@@ -61,22 +47,6 @@ proof fn layout_keeps_rules(order: Order, positions: [Int], booklet: [Panel]) {
   }
 
   claim rules.are_kept(order.pages, booklet)
-
-  prove rules.shows_every_page(order.pages, booklet)
-  prove rules.is_in_reading_order(booklet)
-  prove rules.has_covers_outside(order.pages, booklet)
-  prove every page in 0..positions.size {
-    if order.pages[page].faces_previous {
-      page > 0 and positions[page] % 2 == 0 and positions[page - 1] == positions[page] - 1
-    }
-  }
-
-  prove rules.has_facing_pages_together(order.pages, booklet)
-  prove every page in 0..positions.size {
-    if order.pages[page].place is some(place) {
-      rules.is_in_place(place, positions[page], booklet.size)
-    }
-  }
 }
 
 // If no page skips a spread, then each spread up to this page's has a page on it.
@@ -111,9 +81,7 @@ proof fn rival_has_page_on_its_side(order: Order, rival: [Panel], page: Size) {
 
   claim suits(order, page, position_of(rival, page))
 
-  locate(order.pages, rival, page)
   if page > 0 { locate(order.pages, rival, page - 1) }
-  if page < order.back_cover() { locate(order.pages, rival, page + 1) }
 }
 
 // However its blanks are placed, a booklet that has the pinned page on the same side takes at least
@@ -129,7 +97,6 @@ proof fn none_is_tighter(order: Order, rival: [Panel], from: Pin, page: Size) {
 
   if page > from.page {
     none_is_tighter(order, rival, from, page - 1)
-    locate(order.pages, rival, page)
     rival_has_page_on_its_side(order, rival, page)
   }
 }

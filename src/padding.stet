@@ -24,12 +24,7 @@ fn with_blanks(positions: [Int]) -> List<Panel> {
   claim shows(result, positions, positions.size)
 
   var booklet = List.filled(positions[positions.size - 1] + 1, Panel.blank)
-  for page, position in positions {
-    invariant shows(booklet, positions, page)
-
-    booklet[position] = :upright(page)
-  }
-
+  for page, position in positions { booklet[position] = :upright(page) }
   booklet
 }
 
@@ -42,8 +37,6 @@ fn pad_without_center(order: Order, stock: Stock) -> List<Panel> {
       result.size <= rival.size
     }
   } by {
-    locate(order.pages, rival, 0)
-    locate(order.pages, rival, order.back_cover())
     none_is_tighter(order, rival, front_cover, order.back_cover())
   }
 
@@ -59,9 +52,6 @@ fn pad_without_center(order: Order, stock: Stock) -> List<Panel> {
   proof layout_rises(order, positions)
   booklet = with_blanks(positions)
   proof layout_keeps_rules(order, positions, booklet)
-  prove rules.may_have_early_empty_spreads(order.pages)
-    or order.pages.size == 2
-    or not order.is_tied_to_next(order.back_cover() - 1)
   prove if not rules.may_have_early_empty_spreads(order.pages) {
     rules.has_no_early_empty_spread(booklet)
   } by {
@@ -87,7 +77,8 @@ fn pad_around(order: Order, inner: Pin) -> List<Panel> {
   } by {
     locate(order.pages, rival, 0)
     locate(order.pages, rival, inner.page)
-    locate(order.pages, rival, order.back_cover())
+
+    // The halves are the same size, and each needs room for its pages.
     none_is_tighter(order, rival, front_cover, inner.page)
     none_is_tighter(order, rival, inner, order.back_cover())
   }
@@ -129,6 +120,7 @@ fn pad_with_center(order: Order, center: Size) -> List<Panel> {
   claim every rival: List<Panel> {
     if rules.are_kept(order.pages, rival) and rival.size % 2 == 0 { result.size <= rival.size }
   } by {
+    // The rival has the page on one of the sides that were tried.
     rival_has_page_on_its_side(order, rival, center)
   }
 
@@ -151,8 +143,6 @@ fn keeps_places(order: Order, booklet: [Panel]) -> Bool {
   claim result == rules.has_pages_in_place_before(order.pages, booklet, booklet.size)
 
   for position, panel in booklet {
-    invariant rules.has_pages_in_place_before(order.pages, booklet, position)
-
     page = panel.page() else continue
     if order.pages[page].place is some(place) and not place.includes(position, booklet.size) {
       return false

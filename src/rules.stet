@@ -54,6 +54,7 @@ pub spec fn has_facing_pages_together(pages: [Page], booklet: [Panel]) -> Bool {
   }
 }
 
+// Each page in the first `end` panels is in its place, if it has one.
 pub spec fn has_pages_in_place_before(pages: [Page], booklet: [Panel], end: Int) -> Bool {
   every position in 0..min(end, booklet.size) {
     if booklet[position] is :upright(page)
@@ -76,7 +77,7 @@ pub spec fn is_in_place(place: Place, position: Int, size: Int) -> Bool {
   }
 }
 
-// A page that has one of these places may have empty spreads before it.
+// Holding a page in the center or inside the back cover may leave a spread empty before it.
 pub spec fn may_have_early_empty_spreads(pages: [Page]) -> Bool {
   any page in pages { page.place is some(:inside_back | :center) }
 }
@@ -154,14 +155,6 @@ pub proof fn locate(pages: [Page], booklet: [Panel], page: Int) {
   }
 
   claim if pages[page].place is some(place) { is_in_place(place, position, booklet.size) }
-
-  prove every other in 0..pages.size {
-    0 <= position_of(booklet, other) < booklet.size
-      and booklet[position_of(booklet, other)] is :upright(shown)
-      and shown == other
-  } by {
-    unfold position_of(booklet, other)
-  }
 }
 
 // Nobody is turned away who could have had a booklet, on any amount of paper.
@@ -170,7 +163,6 @@ pub proof fn only_the_impossible_is_refused(pages: [Page], booklet: [Panel]) {
 
   claim is_free_of_conflict(pages)
 
-  if pages.size > 0 { locate(pages, booklet, 0) }
   prove every page in 0..pages.size { can_face(pages, page) and can_be_placed(pages, page) } by {
     page_has_no_conflict(pages, booklet, page)
   }
@@ -182,17 +174,9 @@ proof fn page_has_no_conflict(pages: [Page], booklet: [Panel], page: Size) {
   claim can_face(pages, page)
   claim can_be_placed(pages, page)
 
-  locate(pages, booklet, page)
   if page >= 1 { locate(pages, booklet, page - 1) }
-  if page >= 2 { locate(pages, booklet, page - 2) }
-  if page + 1 < pages.size { locate(pages, booklet, page + 1) }
-  if page + 2 < pages.size { locate(pages, booklet, page + 2) }
   prove if pages[page].place == :center {
     every earlier in 0..page - 1 { pages[earlier].place != :center }
-  } by {
-    prove every earlier in 0..page - 1 { pages[earlier].place != :center } by {
-      locate(pages, booklet, earlier)
-    }
   }
 }
 

@@ -15,7 +15,7 @@ data Leeway {
 
 fn is_on_left(position: Int) -> Bool { position % 2 == 1 }
 
-pub fn is_on_its_side(order: Order, page: Size, position: Int) -> Bool {
+fn is_on_its_side(order: Order, page: Size, position: Int) -> Bool {
   not if is_on_left(position) { order.must_be_on_right(page) } else { order.must_be_on_left(page) }
 }
 
@@ -28,6 +28,7 @@ pub spec fn follows(order: Order, page: Size, previous: Int, position: Int) -> B
     and if order.is_tied_to_next(page - 1) { position == previous + 1 }
 }
 
+// The position is on a side that the page may take.
 pub spec fn suits(order: Order, page: Size, position: Int) -> Bool {
   page < order.pages.size
     and position >= 0
@@ -38,6 +39,7 @@ pub spec fn suits(order: Order, page: Size, position: Int) -> Bool {
     }
 }
 
+// Where the page is if those after the pin have only the blanks that their sides need.
 pub spec fn earliest_at(order: Order, from: Pin, page: Size) -> Int {
   claim if page >= from.page {
     page - from.page <= result - from.position <= 2 * (page - from.page)
@@ -131,10 +133,6 @@ fn find_leeways(order: Order, from: Pin, end: Size) -> List<Leeway> {
       is_leeway(order, from, done, leeways[done - from.page])
     }
 
-    invariant every done in from.page + 1..page {
-      is_next_leeway(order, done, leeways[done - from.page - 1], leeways[done - from.page])
-    }
-
     proof sides_agree(order, page - 1)
     proof sides_agree(order, page)
     previous = leeways[leeways.size - 1]
@@ -171,8 +169,6 @@ fn choose_position(order: Order, page: Size, next: Int, leeway: Leeway) -> Int {
   claim spread_at(result) >= min(spread_at(next) - 1, spread_at(leeway.latest))
   claim never panics
 
-  proof sides_agree(order, page)
-  proof sides_agree(order, page + 1)
   if order.is_tied_to_next(page) { return next - 1 }
 
   parts_from_next = not is_on_left(next) and next - 1 >= leeway.roomy
@@ -221,9 +217,6 @@ pub fn space_out(order: Order, from: Pin, to: Pin, edit positions: List<Int>) {
   positions[from.page] = from.position
   positions[to.page] = to.position
   for page in reverse from.page + 1..to.page {
-    invariant positions.size == order.pages.size
-    invariant positions[from.page] == from.position and positions[to.page] == to.position
-    invariant every before in 0..from.page { positions[before] == (old positions)[before] }
     invariant positions[page] >= earliest_at(order, from, page)
       and suits(order, page, positions[page])
     invariant page == to.page or positions[to.page - 1] >= earliest_at(order, from, to.page - 1)
