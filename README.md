@@ -2,8 +2,9 @@
 
 Arranges the pages of a funeral service booklet on sheets that are printed on both sides, nested and
 folded. The old version, the C module in legacy/, pads the end with blanks, which pushes the back
-cover inside. The new one keeps the covers outside and facing pages together. The command folds each
-version's sheets back into a booklet, and shows where a mourner would see something different.
+cover inside. The new one keeps the covers outside, facing pages together, and pages in the
+places that you give them. The command folds each version's sheets back into a booklet, and shows
+where a mourner would see something different.
 
 ## Running it
 `stet build` writes tmp/main, and needs a C compiler. Keep the folder main.foreign beside the program.
@@ -61,37 +62,65 @@ one before it. Empty lines and lines that start with `#` are skipped.
 A file named `-` is standard input. The exit code is 1 if the booklet is refused, 2 for bad input or
 options, 3 if output was lost, and otherwise 0, even if the versions differ.
 
+## Saying where a page goes
+`page` or `facing` may be followed at once by `@` and one place, as in `page@center Portrait`.
+samples/places.txt has a whole list. An `@` in a title is just text.
+
+| Place | The page is |
+|-|-|
+| `left`, `right` | a left-hand or right-hand page of a spread |
+| `inside-front`, `inside-back` | printed on the inside of that cover |
+| `center` | on either side of the back of the innermost folded sheet. Such a list never gets a loose sheet. |
+
+A list whose places no booklet could keep is refused, with a line for each conflict. A cover can't
+have a place. If the places take more paper, `sheets` says so after its instructions:
+
+    Sheets needed: 2 with these places, 1.5 without.
+
+The old version knows nothing of places, so each page that it leaves out of place is a fault.
+
 ## Where the blanks go
 Of the booklets that keep the rules, the new version prefers, in this order:
 1. the least paper
 2. the fewest empty spreads
-3. an empty spread that comes last
+3. the first empty spread as late as it can be, then the second, and so on
 4. the most blanks on the insides of the covers
 
 So `page, page, facing, page, page` gives `1 2 3 4 _ _ _ 5`. Although `1 _ _ 2 3 4 _ 5` has more
 blanks inside the covers, it opens on an empty spread.
+
+Any tie that's left is settled like this:
+1. If the booklet that the list would get without its places keeps them all, you get that one.
+2. A center page that could go on either side goes on the right.
+3. If only one cover can have a blank inside, it's the back one.
+4. Other spare blanks are used two at a time, to give pages a spread to themselves. That starts with
+   the last pages, and with the last in each half if there's a center page.
+5. An odd blank goes as early as it can: straight after the previous facing pair or page with a place.
 
 ## What's proved
 These hold for any number of pages, either flip, and with or without a loose sheet, whenever the code
 gives an answer. Finding conflicts, making the new sheets and comparing two booklets are also proved
 to give one, memory allowing.
 - **The booklet.** Once folded, the new version's sheets show every page exactly once, upright and in
-  order, with the covers outside and each facing pair on one spread. Only the last spread can be
-  empty. The proofs take the program's fold as what paper does.
+  order, with the covers outside, each facing pair on one spread and each page in its place. A center
+  page is on the back of the innermost sheet, with no loose sheet. Only the last spread can be empty,
+  unless a page is `center` or `inside-back`. The proofs take the program's fold as what paper does.
 - **The paper.** There is always a folded sheet, and never a loose one unless you allowed it. Within
-  that, no sheets that keep those rules use less paper. A loose sheet counts as half.
+  that, no sheets that keep those rules use less paper. A loose sheet counts as half. The new
+  version's `sheets` has a line about the cost exactly if the list takes less paper without its
+  places. That line's words and numbers are only tested.
 - **The table.** The rows that `sheets` prints are those very sheets, for the pages that it read.
   Whatever the titles, a page's cell starts with its number, and ends in "(upside down)" exactly if
   it's to be drawn so. The first instruction names your flip, and the report ends in "keeps every
   rule" exactly when the listed sheets do. The proof stops at the cells: lining them up, their titles
   and the other instructions are only tested.
-- **A refusal.** A list is refused only if no booklet of any size could keep the rules, and then the
-  exit code is 1 and no report is printed. Any other list that was read gets its report, unless the
-  output is lost. Each of the list's conflicts is found once, and nothing else is. Any one of them
-  rules out every booklet. Printing them is only tested.
-- **The check.** It finds no fault in a folded booklet exactly when that keeps the rules. Each fault
-  that it finds is real, none is left out, and none is counted twice unless its page is there twice.
-  Printing them is only tested.
+- **A refusal.** A list is refused only if no booklet of any size could keep its places and the other
+  rules, and then the exit code is 1 and no report is printed. Any other list that was read gets its
+  report, unless the output is lost. Each of the list's conflicts is found once, and nothing else is.
+  Any one of them rules out every booklet. Printing them is only tested.
+- **The check.** It finds no fault in a folded booklet exactly when that keeps the rules, places
+  included. Each fault that it finds is real, none is left out, and none is counted twice unless its
+  page is there twice. Their order, and printing them, are only tested.
 - **The comparison.** It visits each cover and spread once, in order. The rows for a place have what
   each booklet has there, and a star exactly if they differ. `compare` is given the two versions'
   booklets, the right way round, and ends in "keeps every rule" exactly when the new one does.
@@ -101,14 +130,19 @@ to give one, memory allowing.
 - The fold is tested on sheets worked out by hand, and against a separate model that moves the paper
   about. Neither has been tried against a real printer.
 - For generated lists, that model makes each version's booklet from the printed text alone. The tests
-  check it against the list, the faults that are printed, and all that `compare` prints. A script
-  also folds the printed table for 150,002 pages.
+  check it against the list and its places, the faults and the cost that are printed, and all that
+  `compare` prints. One script also folds the printed table for 150,002 pages, and another runs a
+  million pages with places.
 - For made-up titles, with right-to-left letters, odd spaces, invisible characters and the table's own
   words, a model of the screen checks that each page is seen in its cell and the right way up. A title
   that spells "upside down" with look-alike letters from another alphabet isn't put in quotes.
-- The printed conflicts are tested for every list of 2 to 6 pages.
-- Preferences 2 and 4 for blanks are tested against a full search for every list of up to 16 pages,
-  and against a quicker search for generated lists of up to 210.
+- The printed conflicts are tested for every list of 2 to 6 pages without places, and on an example
+  of each way that places can clash.
+- Without places, preferences 2 and 4 for blanks are tested against a full search for every list of up
+  to 16 pages, and against a quicker search for generated lists of up to 210. The same lists are
+  checked to have exactly the blanks that they had before there were places.
+- With places, preferences 2 to 4 and the first tie are tested against a search for every list of up
+  to 6 pages with plain covers, and for generated lists of up to 50. The other ties have only examples.
 - Also only tested: reading the list and the options, the wording, the C module, and that the rest of
   the code always gives an answer.
 - Each run checks that the C module, which runs in a sandbox, names no page beyond your last.

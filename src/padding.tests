@@ -84,6 +84,18 @@ test "a place that is kept anyway changes nothing" {
   expect placed("...", ".c.") == padded("...")
 }
 
+test "a center page that could go on either side goes on the right" {
+  expect placed(".<>.<><>.", "...c.....") == panels("1  2 3  _ _  _ 4  5 6  7 8  9")
+}
+
+test "if only one cover can have a blank inside, it's the back one" {
+  expect placed(".........", "...llr...") == panels("1  2 3  4 _  5 6  _ 7  8 _  9")
+}
+
+test "two spare blanks go among the last pages, and an odd one goes early" {
+  expect placed(".........", ".f.r...b.") == panels("1  2 _  3 4  _ 5  6 7  _ 8  9")
+}
+
 // Returns every way to finish a booklet in exactly `size` panels that keeps the spec's rules.
 fn completions(marks: Str, begun: List<Panel>, next_page: Size, size: Int) -> List<List<Panel>> {
   if marks.size - next_page > size - begun.size { return [] }
