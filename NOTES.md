@@ -1,7 +1,11 @@
 # Notes
 
 ## Open questions
-None.
+1. Can your print dialog turn a page upside down, or print a half sheet? The ticket says that
+   `--numbers` goes with the other options, but a line of numbers can ask for neither. Pasted as it
+   is, it would leave the backs upside down on a long-edge printer, against rule 2. It would put both
+   pages of a loose sheet on one side of a whole sheet, against rules 1 and 7. So for now, just those
+   sheets get no numbers.
 
 ## Rules that must always hold
 1. Every page that I supply appears exactly once in the folded booklet, and in my order.
@@ -13,6 +17,8 @@ None.
    I'm told the conflict.
 7. No booklet that keeps them all, on the paper I allowed, uses less paper.
 8. The comparison shows every place where a mourner would see something different, and no other.
+9. The numbers that I paste are those of the very sheets that `sheets` lists for the same list and
+   options.
 
 ## Other rules
 - The C module in legacy/ stands for the funeral home's own.
@@ -35,6 +41,10 @@ None.
 - The old version's places are judged by the paper. The inside of its back cover is the last inside
   panel, even if the page meant for that cover was printed earlier.
 - The numbers in "Sheets needed" have no commas, like the sheets' numbers in the table.
+- `sheets --numbers` prints no numbers if the table has a loose sheet or a page to draw upside down,
+  in either version. It names the option to change, or both, and exits with 2, since it isn't the list
+  that's refused. `--loose-center` works if no loose sheet is used, and `--flip long-edge` if every
+  back is blank.
 - In a list without places, the blank that lines up a facing pair goes on the first left-hand page
   after the previous pair, or inside the front cover. A single blank at the end goes inside the back
   cover. Two spare blanks go on different spreads, around unmarked pages. If no two unmarked inside
