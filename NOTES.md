@@ -42,9 +42,9 @@
   panel, even if the page meant for that cover was printed earlier.
 - The numbers in "Sheets needed" have no commas, like the sheets' numbers in the table.
 - `sheets --numbers` prints no numbers if the table has a loose sheet or a page to draw upside down,
-  in either version. It names the option to change, or both, and exits with 2, since it isn't the list
-  that's refused. `--loose-center` works if no loose sheet is used, and `--flip long-edge` if every
-  back is blank.
+  in either version. It names the option that's in the way, `--loose-center` first, and exits with 2,
+  since it isn't the list that's refused. `--loose-center` works if no loose sheet is used, and
+  `--flip long-edge` if every back is blank.
 - In a list without places, the blank that lines up a facing pair goes on the first left-hand page
   after the previous pair, or inside the front cover. A single blank at the end goes inside the back
   cover. Two spare blanks go on different spreads, around unmarked pages. If no two unmarked inside
