@@ -58,9 +58,22 @@ one before it. Empty lines and lines that start with `#` are skipped.
 | `--loose-center` | Lets the new version lay a half sheet of two pages in the center, if that saves paper. |
 | `--flip long-edge` | For a printer that turns the paper over its long edge. The default is `short-edge`. |
 | `--old` | Makes `sheets` list the old version's sheets. |
+| `--numbers` | Makes `sheets` print just the page numbers, to paste into a print dialog. |
 
 A file named `-` is standard input. The exit code is 1 if the booklet is refused, 2 for bad input or
 options, 3 if output was lost, and otherwise 0, even if the versions differ.
+
+## The numbers to paste
+If your pages are in one document, put one empty page at its end, and set the print dialog to two
+pages on each side, on both sides, flipping on the short edge. Then paste this line as the pages to
+print. It follows the table, and each blank is the number of that empty page.
+
+    $ tmp/main sheets --numbers samples/service.txt
+    6,1,7,7,5,2,3,4
+
+A number can't turn a page upside down or ask for a half sheet, so pasting would spoil sheets that
+need either. For those, `--numbers` prints no numbers, says why and exits with 2. That happens with
+`--flip long-edge` unless every back is blank, and with `--loose-center` if a loose sheet is used.
 
 ## Saying where a page goes
 `page` or `facing` may be followed at once by `@` and one place, as in `page@center Portrait`.

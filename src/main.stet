@@ -7,6 +7,7 @@ import ./order { Order, Page, is_free_of_conflict }
 import ./padding { Stock }
 import ./page_list
 import ./paper { Flip }
+import ./print_dialog
 import ./report
 
 const exit_refused: u8 = 1
@@ -16,6 +17,7 @@ const exit_output_lost: u8 = 3
 // Arranges a service booklet's pages on folded sheets. FILE, or - for standard input, has a line
 // for each page, from cover to cover: `page TITLE`, or `facing TITLE` if it faces the page before
 // it. Either word may end in a place: @left, @right, @inside-front, @inside-back or @center.
+// `sheets --numbers` prints just the page numbers, to paste into a print dialog.
 data Options {
   loose_center: Bool,        // allow a loose half sheet in the center, in the new version
   flip: Flip = :short_edge,  // the edge that the printer turns the paper over
@@ -27,11 +29,12 @@ type Command =
   | compare(file: cli.FileOrDash)               // fold both versions, and show where they differ
 
 data SheetOptions {
-  is_old: Bool,  // use the old C module in place of the new version
+  is_old: Bool,           // use the old C module in place of the new version
+  is_numbers_only: Bool,  // print just the page numbers, to paste into a print dialog
 }
 
 Options is cli.Cli { flip as "--flip", command as "COMMAND" }
-SheetOptions is cli.Cli { is_old as "--old" }
+SheetOptions is cli.Cli { is_old as "--old", is_numbers_only as "--numbers" }
 
 fn Options.stock(self) -> Stock {
   claim (result == :folded_only) == not @loose_center
@@ -48,19 +51,23 @@ fn read_pages(command: Command) -> List<Page> {
 fn run(options: Options, order: Order) -> Text {
   // Unless you ask for the old version, the sheets that are listed are the ones that the proofs are
   // about, on your stock and for your printer.
-  claim if options.command is :sheets(_, sheets) and not sheets.is_old {
-    result == report.describe_sheets(
-      order,
-      imposition.impose(order, options.stock(), options.flip),
-      options.flip,
-      imposition.impose_without_places(order, options.stock(), options.flip),
-    )
+  claim if options.command is :sheets(_, sheets)
+      and not sheets.is_old
+      and not sheets.is_numbers_only {
+    succeeds
+      and result == report.describe_sheets(
+        order,
+        imposition.impose(order, options.stock(), options.flip),
+        options.flip,
+        imposition.impose_without_places(order, options.stock(), options.flip),
+      )
   }
 
   // The comparison is of the old module's sheets for this list and those same new sheets, each
   // folded and under its own name.
   claim if options.command is :compare(_) {
-    last old_module.impose(order.pages.size, options.flip) returned old_job
+    succeeds
+      and last old_module.impose(order.pages.size, options.flip) returned old_job
       and result == report.describe_comparison(
         order,
         old_job.fold(options.flip),
@@ -68,12 +75,22 @@ fn run(options: Options, order: Order) -> Text {
       )
   }
 
+  // Only the numbers can be withheld.
+  claim if fails {
+    options.command is :sheets(_, sheets) and sheets.is_numbers_only
+  }
+
   flip = options.flip
   match options.command {
-    :sheets(_, sheets) if sheets.is_old =>
-      report.describe_sheets(order, old_module.impose(order.pages.size, flip), flip)
-    :sheets(_, _) => {
-      job = imposition.impose(order, options.stock(), flip)
+    :sheets(_, sheets) => {
+      job = if sheets.is_old {
+        old_module.impose(order.pages.size, flip)
+      } else {
+        imposition.impose(order, options.stock(), flip)
+      }
+
+      if sheets.is_numbers_only { return print_dialog.line_to_paste(job, order.pages.size) }
+      if sheets.is_old { return report.describe_sheets(order, job, flip) }
       without_places = imposition.impose_without_places(order, options.stock(), flip)
       report.describe_sheets(order, job, flip, without_places)
     }
@@ -102,9 +119,11 @@ fn main() -> u8 {
   claim if result == exit_refused { io.write_stdout never called }
   claim if result == exit_refused { io.printed() is some(text) and text.is_empty() }
 
-  // Any other list that was read gets its report, unless the output is lost.
+  // Any other list that was read gets its report, unless the output is lost or the numbers are
+  // withheld.
   claim (result == 0 or result == exit_output_lost)
-    == (last read_pages returned pages and is_free_of_conflict(pages))
+    == (last read_pages returned pages and is_free_of_conflict(pages) and run never failed)
+  claim if run failed { result == exit_bad_input and io.write_stdout never called }
   claim if result == exit_output_lost { io.write_stdout called }
 
   options = cli.read<Options>("booklet") catch e { return cli.report(e) }
@@ -124,7 +143,11 @@ fn main() -> u8 {
     return exit_refused
   }
 
-  io.write_stdout(run(options, order)) catch e {
+  output = run(options, order) catch obstacle {
+    return io.report(exit_bad_input, "booklet: {obstacle.message}, so print from the table")
+  }
+
+  io.write_stdout(output) catch e {
     return io.report(exit_output_lost, "booklet: the output is incomplete: {e}")
   }
 

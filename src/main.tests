@@ -1,5 +1,5 @@
 // These tests run the real main on a simulated machine.
-import server/scenarios { CommandResult, run_command, start_command }
+import server/scenarios { CommandResult, run_command, start_command, write_file }
 import ./print_shop { make_booklet, table_of }
 import ./screen { displayed }
 
@@ -464,6 +464,112 @@ test "each command names every place that clashes" with scenarios {
       "refused: [4] D can't be on the center spread and face [5] E inside the back cover, since "
         + "that leaves no room for [3] C",
     ])
+  })
+}
+
+test "--numbers prints the table's page numbers, and nothing else" with scenarios {
+  with_tool(() => {
+    expect run_command("sheets --numbers -", input: service) == printed("6,1,7,7,5,2,3,4")
+    expect run_command("sheets --old --numbers -", input: service) == printed("7,1,2,7,6,3,4,5")
+  })
+}
+
+test "--numbers counts pages, and not the list's comments or empty lines" with scenarios {
+  requiem = """
+    # Requiem, twelve pages
+    page In Loving Memory
+
+    page Welcome
+    page Entrance Hymn
+    # The readings
+    page First Reading
+    facing Psalm 23
+    page Gospel
+    page Eulogy
+
+    page Prayers
+    page Communion Hymn
+    page Commendation
+    page Directions
+    page With Our Thanks
+    """
+  with_tool(() => {
+    write_file("requiem.txt", requiem)
+    expect run_command("sheets --numbers --flip short-edge requiem.txt")
+      == printed("12,1,2,11,10,3,4,9,8,5,6,7")
+  })
+}
+
+test "--numbers keeps pages in their places" with scenarios {
+  input = """
+    page In Loving Memory
+    page@right Order of Service
+    page@inside-back Directions
+    page With Our Thanks
+    """
+  with_tool(() => {
+    expect run_command("sheets --numbers -", input: input) == printed("4,1,5,3,5,2,5,5")
+  })
+}
+
+test "--numbers goes with any options that need no turned page or loose sheet" with scenarios {
+  with_tool(() => {
+    covers = "page In Loving Memory\npage With Our Thanks\n"
+    for options in ["", "--flip long-edge ", "--loose-center "] {
+      expect run_command("sheets --numbers {options}-", input: covers) == printed("2,1,3,3")
+    }
+
+    expect run_command("sheets --numbers --old --loose-center service.txt")
+      == printed("7,1,2,7,6,3,4,5")
+  })
+}
+
+test "--numbers prints nothing that would leave a page upside down" with scenarios {
+  command = each("sheets", "sheets --old")
+  with_tool(() => {
+    expect run_command("{command} --numbers --flip long-edge service.txt") == failed(2, [
+      "--numbers can't turn pages upside down, as --flip long-edge needs here, so print from the "
+        + "table",
+    ])
+  })
+}
+
+test "--numbers prints nothing that would put a loose sheet on a whole one" with scenarios {
+  flip = each("short-edge", "long-edge")
+  with_tool(() => {
+    // On a long-edge printer, none of the second list's pages is upside down.
+    for input in [
+      "page A\npage B\npage C\npage D\npage E",
+      "page A\npage@right B\npage@left C\npage D",
+    ] {
+      expect run_command("sheets --numbers --loose-center --flip {flip} -", input: input)
+        == failed(2, [
+          "--numbers can't ask for the half sheet that --loose-center uses here, so print from the "
+            + "table",
+        ])
+    }
+  })
+}
+
+test "--numbers fails on a refused list or a bad line just as sheets does" with scenarios {
+  options = each("-", "--old -", "--flip long-edge --loose-center -")
+  with_tool(() => {
+    refused = "page In Loving Memory\npage Portrait\nfacing@left Her Life\npage With Our Thanks\n"
+    expect run_command("sheets --numbers {options}", input: refused) == failed(1, [
+      "refused: [3] Her Life can't be on a left-hand page and face the page before it, [2] Portrait",
+    ])
+
+    expect run_command("sheets --numbers {options}", input: "page A\nB")
+      == failed(2, ["line 2: expected `page TITLE` or `facing TITLE`"])
+  })
+}
+
+test "only sheets takes --numbers, and the help shows it" with scenarios {
+  with_tool(() => {
+    expect run_command("compare --numbers -", input: service)
+      == failed(2, ["unknown option --numbers (see --help)"])
+    expect run_command("--help").stdout.contains("--numbers")
+    expect run_command("sheets --help").stdout.contains("\n  --numbers ")
   })
 }
 
