@@ -1,6 +1,6 @@
 // These tests run the real main on a simulated machine.
 import server/scenarios { CommandResult, run_command, start_command, write_file }
-import ./print_shop { make_booklet, table_of }
+import ./print_shop { make_booklet, paste, table_of }
 import ./screen { displayed }
 
 const service: Str = embed "../samples/service.txt"
@@ -646,11 +646,15 @@ fn Request.page_names(self) -> List<Text> {
   List.filled_by(lines.size, at => "[{at + 1}] {lines[at].2.shown}")
 }
 
-fn Request.output_of(self, command: Str) -> Text {
+fn Request.run(self, command: Str) -> CommandResult {
   loose = if @allows_loose { "--loose-center " } else { "" }
   flip = if @is_long_edge { "long-edge" } else { "short-edge" }
   input = @lines().map(((word, place, title)) => "{word}{place} {title.typed}\n").join("")
-  ran = run_command("{command} {loose}--flip {flip} -", input: input)
+  run_command("{command} {loose}--flip {flip} -", input: input)
+}
+
+fn Request.output_of(self, command: Str) -> Text {
+  ran = @run(command)
   expect ran.exit_code == 0 and ran.stderr == ""
   ran.stdout
 }
@@ -740,6 +744,35 @@ test "the old version's table has the faults that are listed under it" (request:
     expect plan.ends_with(
       "\n\n" + expected_verdict("The folded booklet", request.complaints(booklet))
     )
+  })
+}
+
+// Copies the numbers out of the table, as one would by hand.
+fn numbers_in(plan: Str, page_count: Int) -> Text {
+  cells = table_of(plan)[1..].flat_map(row => copy row[2..])
+  cells
+    .map(cell => {
+      if cell == "(blank)" { "{page_count + 1}" } else { Text(cell.cut(']').0.trim_prefix("[")) }
+    })
+    .join(",")
+}
+
+test "the table's numbers are printed exactly if pasting them makes the table's booklet" (
+  request: Request,
+) with scenarios {
+  with_tool(() => {
+    names = request.page_names()
+    for command in ["sheets", "sheets --old"] {
+      plan = request.output_of(command)
+      numbers = numbers_in(plan, names.size)
+      ran = request.run("{command} --numbers")
+      if paste(numbers, names + ["(blank)"], request.is_long_edge) == make_booklet(plan) {
+        expect ran == printed(numbers)
+      } else {
+        expect ran.exit_code == 2 and ran.stdout == ""
+        expect ran.stderr.contains(if plan.contains("loose") { "--loose-center" } else { "--flip" })
+      }
+    }
   })
 }
 

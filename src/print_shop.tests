@@ -78,6 +78,31 @@ pub fn make_booklet(printed: Str) -> List<Text> {
   inks.sorted_by(ink => (ink.distance, not ink.faces_us)).map(ink => ink.as_read())
 }
 
+// Returns the booklet that comes of pasting these numbers into a print dialog. That puts the
+// document's pages upright, two on each side of a whole sheet.
+pub fn paste(numbers: Str, document: [Text], is_long_edge: Bool) -> List<Text> {
+  var cells =
+    numbers.split(',').map(number => document[(number.to_int() else panic("not a number")) - 1])
+  cells.grow_to(cells.size.round_up(4), "(blank)")
+
+  var plan = "Sheet  Side  Left  Right\n"
+  for at, side in cells.chunks(2).list() {
+    plan.add("{at / 2 + 1}  {if at % 2 == 0 { "front" } else { "back" }}  {side.join("  ")}\n")
+  }
+
+  edge = if is_long_edge { "long" } else { "short" }
+  make_booklet("{plan}\nPrint on both sides, in landscape, flipping on the {edge} edge.")
+}
+
+test "pasted numbers leave a long-edge printer's backs upside down, in either order" {
+  document: List<Text> = ["A", "B", "C", "D"]
+  expect paste("4,1,2,3", document, is_long_edge: false) == ["A", "B", "C", "D"]
+  expect paste("4,1,3,2", document, is_long_edge: true)
+    == ["A", "B (upside down)", "C (upside down)", "D"]
+  expect paste("4,1,2,3", document, is_long_edge: true)
+    == ["A", "C (upside down)", "B (upside down)", "D"]
+}
+
 test "the usual eight-page imposition is read in order, unless it's flipped the wrong way" {
   table = """
     Sheet  Side   Left  Right
