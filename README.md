@@ -127,10 +127,16 @@ to give one, memory allowing.
   it's to be drawn so. The first instruction names your flip, and the report ends in "keeps every
   rule" exactly when the listed sheets do. The proof stops at the cells: lining them up, their titles
   and the other instructions are only tested.
+- **The numbers.** `--numbers` prints one line, with a number for each cell of the sheets that
+  `sheets` lists, in the table's order and in either version. It's the page's place in your list, or
+  for a blank, the number after your last page. In the new version, no page has that number or a
+  higher one. The numbers are withheld exactly if those sheets have a loose one or a page upside down,
+  and then the exit code is 2 and no report is printed. The new version's short-edge sheets always get
+  them, unless one is loose. The message that says why is only tested.
 - **A refusal.** A list is refused only if no booklet of any size could keep its places and the other
   rules, and then the exit code is 1 and no report is printed. Any other list that was read gets its
-  report, unless the output is lost. Each of the list's conflicts is found once, and nothing else is.
-  Any one of them rules out every booklet. Printing them is only tested.
+  report, unless the output is lost or the numbers are withheld. Each of the list's conflicts is found
+  once, and nothing else is. Any one of them rules out every booklet. Printing them is only tested.
 - **The check.** It finds no fault in a folded booklet exactly when that keeps the rules, places
   included. Each fault that it finds is real, none is left out, and none is counted twice unless its
   page is there twice. Their order, and printing them, are only tested.
@@ -146,6 +152,9 @@ to give one, memory allowing.
   check it against the list and its places, the faults and the cost that are printed, and all that
   `compare` prints. One script also folds the printed table for 150,002 pages, and another runs a
   million pages with places.
+- For the same lists, the numbers are copied from the printed table into a model of a print dialog.
+  `--numbers` has to print them exactly if that makes the table's booklet. A script checks them against
+  each version's table for a million pages. They haven't been pasted into a real dialog.
 - For made-up titles, with right-to-left letters, odd spaces, invisible characters and the table's own
   words, a model of the screen checks that each page is seen in its cell and the right way up. A title
   that spells "upside down" with look-alike letters from another alphabet isn't put in quotes.

@@ -75,6 +75,25 @@ fn run(options: Options, order: Order) -> Text {
       )
   }
 
+  // The numbers are those of the same sheets as the table, in either version.
+  claim if options.command is :sheets(_, sheets) and sheets.is_numbers_only and not sheets.is_old {
+    job = imposition.impose(order, options.stock(), options.flip)
+    succeeds == print_dialog.can_be_pasted(job)
+      and if succeeds { result == print_dialog.line_to_paste(job, order.pages.size) }
+  }
+
+  claim if options.command is :sheets(_, sheets) and sheets.is_old {
+    last old_module.impose(order.pages.size, options.flip) returned old_job
+      and if sheets.is_numbers_only {
+        succeeds == print_dialog.can_be_pasted(old_job)
+          and if succeeds {
+            result == print_dialog.line_to_paste(old_job, order.pages.size)
+          }
+      } else {
+        succeeds and result == report.describe_sheets(order, old_job, options.flip)
+      }
+  }
+
   // Only the numbers can be withheld.
   claim if fails {
     options.command is :sheets(_, sheets) and sheets.is_numbers_only
