@@ -76,7 +76,6 @@ fn pad_around(order: Order, inner: Pin) -> List<Panel> {
     }
   } by {
     locate(order.pages, rival, 0)
-    locate(order.pages, rival, inner.page)
 
     // The halves are the same size, and each needs room for its pages.
     none_is_tighter(order, rival, front_cover, inner.page)
