@@ -111,39 +111,44 @@ Any tie that's left is settled like this:
 5. An odd blank goes as early as it can: straight after the previous facing pair or page with a place.
 
 ## What's proved
-These hold for any number of pages, either flip, and with or without a loose sheet, whenever the code
-gives an answer. Finding conflicts, making the new sheets and comparing two booklets are also proved
-to give one, memory allowing.
-- **The booklet.** Once folded, the new version's sheets show every page exactly once, upright and in
-  order, with the covers outside, each facing pair on one spread and each page in its place. A center
-  page is on the back of the innermost sheet, with no loose sheet. Only the last spread can be empty,
-  unless a page is `center` or `inside-back`. The proofs take the program's fold as what paper does.
-- **The paper.** There is always a folded sheet, and never a loose one unless you allowed it. Within
-  that, no sheets that keep those rules use less paper. A loose sheet counts as half. The new
-  version's `sheets` has a line about the cost exactly if the list takes less paper without its
-  places. That line's words and numbers are only tested.
-- **The table.** The rows that `sheets` prints are those very sheets, for the pages that it read.
-  Whatever the titles, a page's cell starts with its number, and ends in "(upside down)" exactly if
-  it's to be drawn so. The first instruction names your flip, and the report ends in "keeps every
-  rule" exactly when the listed sheets do. The proof stops at the cells: lining them up, their titles
-  and the other instructions are only tested.
-- **The numbers.** `--numbers` prints one line, with a number for each cell of the sheets that
-  `sheets` lists, in the table's order and in either version. It's the page's place in your list, or
-  for a blank, the number after your last page. In the new version, no page has that number or a
-  higher one. The numbers are withheld exactly if those sheets have a loose one or a page upside down,
-  and then the exit code is 2 and no report is printed. The new version's short-edge sheets always get
-  them, unless one is loose. The message that says why is only tested.
-- **A refusal.** A list is refused only if no booklet of any size could keep its places and the other
-  rules, and then the exit code is 1 and no report is printed. Any other list that was read gets its
-  report, unless the output is lost or the numbers are withheld. Each of the list's conflicts is found
-  once, and nothing else is. Any one of them rules out every booklet. Printing them is only tested.
-- **The check.** It finds no fault in a folded booklet exactly when that keeps the rules, places
-  included. Each fault that it finds is real, none is left out, and none is counted twice unless its
-  page is there twice. Their order, and printing them, are only tested.
-- **The comparison.** It visits each cover and spread once, in order. The rows for a place have what
-  each booklet has there, and a star exactly if they differ. `compare` is given the two versions'
-  booklets, the right way round, and ends in "keeps every rule" exactly when the new one does.
-  Printing all the rows, the places' names, the count and the old version's verdict is only tested.
+These hold for any number of pages, either flip, and with or without a loose sheet. They share three
+gaps:
+- They start from the pages and options that the program read. Reading them is only tested.
+- They take the program's fold as what paper does. That's only tested too.
+- They say that an answer is right, if there is one. That there always is one, memory allowing, is
+  proved just for finding conflicts, making the new sheets and comparing two booklets.
+
+What's proved is:
+- **The booklet.** Once folded, the new version's sheets keep *the rules*: every page appears exactly
+  once, upright and in order, with the covers outside, each facing pair on one spread and each page in
+  its place. A center page is on the back of the innermost sheet, with no loose sheet. Only the last
+  spread can be empty, unless a page is `center` or `inside-back`.
+- **The paper.** The new version always has a folded sheet, and a loose one only if you allowed it.
+  No other such booklet keeps the rules on less paper, counting a loose sheet as half. `sheets` has a
+  line about the cost exactly if your places take more paper. What that line says is only tested.
+- **The table.** `sheets` lists those very sheets. Whatever the titles, a page's cell starts with its
+  number, and ends in "(upside down)" exactly if it's to be drawn so. The first instruction names your
+  flip, and the report ends in "keeps every rule" exactly when the listed sheets do. The titles, the
+  lining up of the cells and the other instructions are only tested.
+- **The numbers.** `--numbers` prints one line, with a number for each cell of the table, in the
+  table's order. It's the page's number in your list, or for a blank, the number after your last page.
+  In the new version, no page shares the blanks' number. With `--old`, the numbers follow the C
+  module's sheets. That it gives the same sheets on every run is only tested.
+- **No numbers.** They're withheld exactly if the sheets have a loose one or a page upside down, and
+  then the run fails. The new version's short-edge sheets always get their numbers, unless one is
+  loose. The message, and that nothing else is printed for you to paste, are only tested.
+- **A refusal.** A list is refused only if no booklet of any size could keep the rules, and then the
+  run fails with nothing on standard output. Any other list gets its report, unless the output is lost
+  or the numbers are withheld. Each conflict is found once, and each alone rules out every booklet.
+  Printing the conflicts is only tested.
+- **The faults.** In either version's booklet, no fault is found exactly when it keeps the rules. Each
+  fault that's found is real, none is left out, and none is counted twice unless its page is there
+  twice. Their order, and printing them, are only tested.
+- **The comparison.** `compare` goes through both booklets' covers and spreads once, in order. The
+  rows for each have what's there in each version, under the right name, and a star exactly if the
+  two differ. Whether a page is loose doesn't count as a difference. The report ends in "keeps every
+  rule" exactly when the new booklet does. That no row is left out in printing is only tested, as are
+  labels such as "Spread 2", the count of differences and the old version's verdict.
 
 ## What's only tested or checked
 - The fold is tested on sheets worked out by hand, and against a separate model that moves the paper
@@ -165,6 +170,5 @@ to give one, memory allowing.
   checked to have exactly the blanks that they had before there were places.
 - With places, preferences 2 to 4 and the first tie are tested against a search for every list of up
   to 6 pages with plain covers, and for generated lists of up to 50. The other ties have only examples.
-- Also only tested: reading the list and the options, the wording, the C module, and that the rest of
-  the code always gives an answer.
+- Also only tested: the wording, the C module, and which number each failure exits with.
 - Each run checks that the C module, which runs in a sandbox, names no page beyond your last.
