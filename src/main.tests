@@ -413,6 +413,47 @@ test "an unknown place is bad input" with scenarios {
   })
 }
 
+test "a title that begins with @ is bad input in every command" with scenarios {
+  command = each("sheets", "sheets --old", "sheets --numbers", "sheets --old --numbers", "compare")
+  spaced = """
+    page In Loving Memory
+    page @center Portrait
+    page Order of Service
+    page Her Life
+    page Abide with Me
+    page With Our Thanks
+    """
+  placed = """
+    page In Loving Memory
+    page Portrait
+    facing@right @centre Her Life
+    page With Our Thanks
+    """
+  message = "a title can't begin with `@`, so join a place to its word, as in `page@center`"
+  with_tool(() => {
+    expect run_command("{command} -", input: spaced) == failed(2, ["line 2: {message}"])
+    expect run_command("{command} -", input: placed) == failed(2, ["line 3: {message}"])
+  })
+}
+
+test "an @ later in a title is printed as it is" with scenarios {
+  input = "page In Loving Memory\npage@inside-back Reception @center Hall\npage With Our Thanks\n"
+  expected = """
+    Sheet  Side   Left                 Right
+    1      front  [3] With Our Thanks  [1] In Loving Memory
+    1      back   (blank)              [2] Reception @center Hall
+
+    Print on both sides, in landscape, flipping on the short edge.
+    Fold each sheet with its front outward, and nest them with sheet 1 outermost.
+    Draw a page upside down where it says so, and the flip will turn it upright.
+
+    The folded booklet keeps every rule.
+    """
+  with_tool(() => {
+    expect run_command("sheets -", input: input) == printed(expected)
+  })
+}
+
 test "center pages that can't share a spread are refused" with scenarios {
   input = """
     page In Loving Memory
