@@ -37,6 +37,39 @@ test "an @ in a title is just text" {
     == [Page { title: "@left A" }, Page { title: "Tea@4", place: :left }]
 }
 
+// What typing or pasting can leave in a line with nothing to see.
+table Unseen | text: Str {
+  space      | " "
+  tab        | "\t"
+  no_break   | "\u{a0}"
+  wide_space | "\u{3000}"
+  zero_width | "\u{200b}"
+  rtl_mark   | "\u{200f}"
+  embedding  | "\u{202a}"
+  byte_order | "\u{feff}"
+}
+
+test "a place that is typed before the title is kept, or else the line is bad" (
+  joined: Place?,
+  gap: List<Unseen>,
+  place: Place,
+) {
+  word = each("page", "facing")
+  suffix = if joined is some(given) { "@{given.word}" } else { "" }
+  line = "{word}{suffix}{gap.map(unseen => unseen.text).join("")}@{place.word} Hymn"
+  if joined is none and gap.is_empty() {
+    expect parse(line) == [Page { title: "Hymn", faces_previous: word == "facing", place }]
+  } else {
+    expect parse(line) fails BadLine { line_number: 1, .. }
+  }
+}
+
+test "an @ after anything that can be seen is part of the title" (gap: List<Unseen>, place: Place) {
+  start = each("A", "\u{200f}קדיש", "\"", "#", "4")
+  title = "{start}{gap.map(unseen => unseen.text).join("")}@{place.word}"
+  expect parse("page {title}") == [Page { title }]
+}
+
 table Title | text: Str {
   plain     | "The Lord's Prayer"
   accented  | "Zoë, 1941–2026"
