@@ -36,8 +36,11 @@
   - a `center` page faces a page that's inside a cover, and the list has more than four pages
 - Every conflict is named and nothing else is printed, by `compare` and `sheets --old` too. A `center`
   page that's too far from another is named with the list's first `center` page.
-- A place is written in small letters, with no space on either side of its `@`. So `page @left Hymn`
-  has no place, and the title "@left Hymn".
+- A place is written in small letters, with no space on either side of its `@`.
+- A title begins with `@` if that's its first visible character. A pasted direction mark or zero-width
+  space before it doesn't count, since the place would be lost just the same.
+- Only a list's first bad line is named. A title that begins with `@` is named only if nothing else is
+  wrong with its line.
 - The old version's places are judged by the paper. The inside of its back cover is the last inside
   panel, even if the page meant for that cover was printed earlier.
 - The numbers in "Sheets needed" have no commas, like the sheets' numbers in the table.

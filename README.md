@@ -77,7 +77,10 @@ need either. For those, `--numbers` prints no numbers, says why and exits with 2
 
 ## Saying where a page goes
 `page` or `facing` may be followed at once by `@` and one place, as in `page@center Portrait`.
-samples/places.txt has a whole list. An `@` in a title is just text.
+samples/places.txt has a whole list.
+
+A title can't begin with `@`, whatever follows, even if the line already has a place. So
+`page @center Portrait` is bad input. An `@` later in a title is just text.
 
 | Place | The page is |
 |-|-|

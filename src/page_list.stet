@@ -10,6 +10,7 @@ pub table Mistake | message: LogLine {
   unknown_word    | "expected `page TITLE` or `facing TITLE`"
   unknown_place   | "expected left, right, inside-front, inside-back or center after the `@`"
   no_title        | "the page needs a title"
+  at_begins_title | "a title can't begin with `@`, so join a place to its word, as in `page@center`"
 }
 
 // Word processors end lines with these. If one were missed, the page after it would be lost in a
@@ -28,6 +29,12 @@ fn parse_place(word: Str) -> Place {
   Place.all.first_where(place => place.word == word) else fail Mistake.unknown_place
 }
 
+// Pasted text can put something invisible first, such as a direction mark.
+fn begins_with_at(title: Str) -> Bool {
+  title.chars.first_where(char => not char.is_space() and not unicode.is_default_ignorable(char))
+    == '@'
+}
+
 // Returns none for a comment or an empty line.
 fn parse_line(bytes: [u8]) -> Page? {
   text = bytes.utf8() else fail Mistake.not_utf8
@@ -40,6 +47,7 @@ fn parse_line(bytes: [u8]) -> Page? {
   place: Place? = if place_word is some(given) { parse_place(given) } else { none }
   title = unicode.trim(line.trim_prefix(first_word))
   if title.is_empty() { fail Mistake.no_title }
+  if begins_with_at(title) { fail Mistake.at_begins_title }
   Page { title, faces_previous: word == "facing", place }
 }
 

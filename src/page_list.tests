@@ -32,9 +32,21 @@ test "anything else after that @ is bad input" {
   expect parse("# Note\npage@{place} A") fails BadLine { line_number: 2, mistake: :unknown_place }
 }
 
-test "an @ in a title is just text" {
-  expect parse("page @left A\npage@left Tea@4")
-    == [Page { title: "@left A" }, Page { title: "Tea@4", place: :left }]
+test "an @ later in a title is just text" {
+  expect parse("page A @left\npage@left Tea@4")
+    == [Page { title: "A @left" }, Page { title: "Tea@4", place: :left }]
+}
+
+test "a title can't begin with @, whatever follows" {
+  line =
+    each("page @left A", "page @left", "page @", "page @ A", "facing @home", "page@left @left A")
+  expect parse("# Note\n{line}") fails BadLine { line_number: 2, mistake: :at_begins_title }
+}
+
+test "any other mistake in that line is named first" {
+  expect parse("pages @left A") fails BadLine { line_number: 1, mistake: :unknown_word }
+  expect parse("page@ @left A") fails BadLine { line_number: 1, mistake: :unknown_place }
+  expect parse(concat(["page @", [0xe9]])) fails BadLine { line_number: 1, mistake: :not_utf8 }
 }
 
 // What typing or pasting can leave in a line with nothing to see.
@@ -50,14 +62,13 @@ table Unseen | text: Str {
 }
 
 test "a place that is typed before the title is kept, or else the line is bad" (
-  joined: Place?,
   gap: List<Unseen>,
   place: Place,
 ) {
   word = each("page", "facing")
-  suffix = if joined is some(given) { "@{given.word}" } else { "" }
-  line = "{word}{suffix}{gap.map(unseen => unseen.text).join("")}@{place.word} Hymn"
-  if joined is none and gap.is_empty() {
+  joined = each("", "@right", "@center")
+  line = "{word}{joined}{gap.map(unseen => unseen.text).join("")}@{place.word} Hymn"
+  if joined.is_empty() and gap.is_empty() {
     expect parse(line) == [Page { title: "Hymn", faces_previous: word == "facing", place }]
   } else {
     expect parse(line) fails BadLine { line_number: 1, .. }
