@@ -191,6 +191,19 @@ test "Hebrew titles are displayed on their own sides of the sheet" with scenario
   })
 }
 
+test "a refusal leaves the mark after a Hebrew or Arabic title invisible" with scenarios {
+  command = each("sheets -", "sheets --old -", "sheets --numbers -", "compare -")
+  with_tool(() => {
+    expect run_command(command, input: "page Cover\nfacing שלום\npage Back\n")
+      == failed(1, ["refused: [2] שלום\u{200e} can't face the front cover, [1] Cover"])
+
+    input = "page Cover\npage سلام\nfacing دعاء\nfacing قرآن\npage Back\n"
+    expect run_command(command, input: input) == failed(1, [
+      "refused: [3] دعاء\u{200e} can't face both [2] سلام\u{200e} and [4] قرآن\u{200e}",
+    ])
+  })
+}
+
 test "lost output exits with 3" with scenarios {
   with_tool(() => {
     process = start_command("sheets service.txt")
