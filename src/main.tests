@@ -1,5 +1,6 @@
 // These tests run the real main on a simulated machine.
 import server/scenarios { CommandResult, run_command, start_command, write_file }
+import ./made_up_titles { Pieces, title_of }
 import ./print_shop { make_booklet, paste, table_of }
 import ./screen { displayed }
 
@@ -201,6 +202,24 @@ test "a refusal leaves the mark after a Hebrew or Arabic title invisible" with s
     expect run_command(command, input: input) == failed(1, [
       "refused: [3] دعاء\u{200e} can't face both [2] سلام\u{200e} and [4] قرآن\u{200e}",
     ])
+  })
+}
+
+test "a title reads the same wherever it's printed" (pieces: Pieces) with scenarios {
+  // The ending keeps the title from being empty. A log would cut the long one short.
+  title = title_of(pieces) + each(".", "\x1b[31m", ".".repeat(1001))
+  with_tool(() => {
+    input = "page A\npage {title}"
+    name = table_of(run_command("sheets -", input: input).stdout)[1][2]
+    fault = "{name} is a cover, but isn't on the outside"
+    expect run_command("sheets --old -", input: input).stdout.ends_with("\n  {fault}\n")
+
+    compared = run_command("compare -", input: input).stdout
+    expect table_of(compared).last() == ["new", name]
+    expect compared.contains("\n  {fault}\n")
+
+    expect run_command("sheets -", input: "page A\nfacing {title}\npage C")
+      == failed(1, ["refused: {name} can't face the front cover, [1] A"])
   })
 }
 

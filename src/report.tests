@@ -1,5 +1,6 @@
 import unicode
 import ./imposition
+import ./made_up_titles { Pieces, title_of }
 import ./notation { pages_of, panels }
 import ./padding { Stock }
 import ./print_shop { table_of }
@@ -21,44 +22,10 @@ test "a verdict says what is wrong with each page" {
 
 // The rest of these tests make up titles, and judge the tables as they are displayed.
 
-table Piece | text: Str {
-  word      | "Hymn"
-  wide      | "追悼"
-  hebrew    | "קדיש"
-  ligature  | "\u{fb4f}"
-  arabic    | "الفاتحة"
-  syriac    | "ܫܠܡܐ"
-  thaana    | "ދުޢާ"
-  adlam     | "\u{1e900}\u{1e923}"
-  number    | " 23"
-  comma     | ","
-  opening   | "("
-  closing   | ")"
-  space     | " "
-  no_break  | "\u{a0}"
-  em_space  | "\u{2003}"
-  tab       | "\t"
-  rtl_mark  | "\u{200f}"
-  ltr_mark  | "\u{200e}"
-  override  | "\u{202e}"
-  isolate   | "\u{2067}"
-  invisible | "\u{200b}"
-  cell      | " [4] "
-  blank     | " (blank)"
-  turned    | " (upside down)"
-  capitals  | " (UPSIDE Down)"
-  upside    | " (upside"
-  down      | "down)"
-}
-
-type Pieces = List<Piece> where 1 <= it.size <= 5
-
 // Five pages need blanks, or a loose sheet, so they give every kind of row.
 data Sample { titles: [Pieces; 5], stock: Stock, flip: Flip }
 
-fn Sample.pages(self) -> List<Page> {
-  @titles.map(pieces => Page { title: pieces.map(piece => piece.text).join("").trim() })
-}
+fn Sample.pages(self) -> List<Page> { @titles.map(pieces => Page { title: title_of(pieces) }) }
 
 fn Sample.with_plain_titles(self) -> Sample {
   Sample { ..self, titles: [[:word], [:word], [:word], [:word], [:word]] }
