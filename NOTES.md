@@ -19,6 +19,7 @@
 8. The comparison shows every place where a mourner would see something different, and no other.
 9. The numbers that I paste are those of the very sheets that `sheets` lists for the same list and
    options.
+10. A title reads the same wherever it's printed.
 
 ## Other rules
 - The C module in legacy/ stands for the funeral home's own.

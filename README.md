@@ -166,6 +166,7 @@ What's proved is:
 - For made-up titles, with right-to-left letters, odd spaces, invisible characters and the table's own
   words, a model of the screen checks that each page is seen in its cell and the right way up. A title
   that spells "upside down" with look-alike letters from another alphabet isn't put in quotes.
+- The same titles are tested to be printed in messages exactly as they are in the table.
 - The printed conflicts are tested for every list of 2 to 6 pages without places, and on an example
   of each way that places can clash.
 - Without places, preferences 2 and 4 for blanks are tested against a full search for every list of up

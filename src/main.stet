@@ -121,6 +121,13 @@ fn run(options: Options, order: Order) -> Text {
   }
 }
 
+// Any message with a title goes this way, since io.report and io.print_error would spell out the
+// mark after a right-to-left one. titles.for_print has already made it safe for a terminal.
+fn print_message(message: Str) {
+  // If this fails, there's nowhere left to say so.
+  _ = Stderr.write("booklet: {message}\n")
+}
+
 fn main() -> u8 {
   // A run that succeeds has printed its report on the pages that it read, and nothing else.
   claim before run(options, order) {
@@ -156,7 +163,7 @@ fn main() -> u8 {
 
   order = Order(pages) catch refusal {
     for conflict in refusal.conflicts {
-      io.print_error("booklet: refused: {report.describe_conflict(pages, conflict)}")
+      print_message("refused: {report.describe_conflict(pages, conflict)}")
     }
 
     return exit_refused
