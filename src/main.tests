@@ -12,8 +12,15 @@ fn with_tool(scene: fn()) {
 
 fn printed(text: Str) -> CommandResult { CommandResult { stdout: "{text}\n" } }
 
+fn as_messages(messages: [Str]) -> Text { messages.map(message => "booklet: {message}\n").join("") }
+
 fn failed(exit_code: u8, messages: [Str]) -> CommandResult {
-  CommandResult { exit_code, stderr: messages.map(message => "booklet: {message}\n").join("") }
+  CommandResult { exit_code, stderr: as_messages(messages) }
+}
+
+fn numbered(numbers: Str, document_pages: Int) -> CommandResult {
+  document = "these numbers need a document of {document_pages} pages, the last one empty"
+  CommandResult { ..printed(numbers), stderr: as_messages([document]) }
 }
 
 test "sheets lists the new version's sheets" with scenarios {
@@ -544,6 +551,20 @@ test "--numbers prints the table's page numbers, and nothing else" with scenario
   with_tool(() => {
     expect run_command("sheets --numbers -", input: service) == printed("6,1,7,7,5,2,3,4")
     expect run_command("sheets --old --numbers -", input: service) == printed("7,1,2,7,6,3,4,5")
+  })
+}
+
+test "--numbers says what document it needs" with scenarios {
+  input = """
+    page In Loving Memory
+    page Order of Service
+    page Portrait
+    facing Her Life
+    page With Our Thanks
+    """
+  with_tool(() => {
+    expect run_command("sheets --numbers -", input: input)
+      == numbered("5,1,6,6,6,2,3,4", document_pages: 6)
   })
 }
 
