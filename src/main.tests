@@ -6,21 +6,28 @@ import ./screen { displayed }
 
 const service: Str = embed "../samples/service.txt"
 
+const old_service_faults: List<Text> = [
+  "fault: [4] Her Life doesn't face the page before it",
+  "fault: [6] With Our Thanks is a cover, but isn't on the outside",
+]
+
 fn with_tool(scene: fn()) {
   scenarios.run(main, autostart: false, files: [("service.txt", service)], scene)
 }
 
 fn printed(text: Str) -> CommandResult { CommandResult { stdout: "{text}\n" } }
 
-fn as_messages(messages: [Str]) -> Text { messages.map(message => "booklet: {message}\n").join("") }
+fn as_messages(messages: [Text]) -> Text {
+  messages.map(message => "booklet: {message}\n").join("")
+}
 
-fn failed(exit_code: u8, messages: [Str]) -> CommandResult {
+fn failed(exit_code: u8, messages: [Text]) -> CommandResult {
   CommandResult { exit_code, stderr: as_messages(messages) }
 }
 
-fn numbered(numbers: Str, document_pages: Int) -> CommandResult {
+fn numbered(numbers: Str, document_pages: Int, warnings: [Text] = []) -> CommandResult {
   document = "these numbers need a document of {document_pages} pages, the last one empty"
-  CommandResult { ..printed(numbers), stderr: as_messages([document]) }
+  CommandResult { ..printed(numbers), stderr: as_messages([document] + warnings) }
 }
 
 test "sheets lists the new version's sheets" with scenarios {
@@ -565,6 +572,36 @@ test "--numbers says what document it needs" with scenarios {
   with_tool(() => {
     expect run_command("sheets --numbers -", input: input)
       == numbered("5,1,6,6,6,2,3,4", document_pages: 6)
+  })
+}
+
+test "--old --numbers gives the faults of those sheets" with scenarios {
+  with_tool(() => {
+    expect run_command("sheets --old --numbers -", input: service)
+      == numbered("7,1,2,7,6,3,4,5", document_pages: 7, old_service_faults)
+  })
+}
+
+test "--numbers gives the cost of the places" with scenarios {
+  input = """
+    page In Loving Memory
+    page@center Portrait
+    page Welcome
+    page Entrance Hymn
+    page First Reading
+    page Psalm 23
+    page Gospel
+    page Eulogy
+    page Prayers
+    page Commendation
+    page Directions
+    page With Our Thanks
+    """
+  with_tool(() => {
+    expect run_command("sheets --numbers -", input: input)
+      == numbered("12,1,13,11,10,13,13,9,8,13,13,7,6,13,13,5,4,13,2,3", document_pages: 13, [
+        "Sheets needed: 5 with these places, 3 without.",
+      ])
   })
 }
 
