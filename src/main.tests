@@ -227,6 +227,8 @@ test "a title reads the same wherever it's printed" (pieces: Pieces) with scenar
     name = table_of(run_command("sheets -", input: input).stdout)[1][2]
     fault = "{name} is a cover, but isn't on the outside"
     expect run_command("sheets --old -", input: input).stdout.ends_with("\n  {fault}\n")
+    expect run_command("sheets --old --numbers -", input: input)
+      == numbered("3,1,2,3", document_pages: 3, ["fault: {fault}"])
 
     compared = run_command("compare -", input: input).stdout
     expect table_of(compared).last() == ["new", name]
@@ -888,19 +890,28 @@ fn numbers_in(plan: Str, page_count: Int) -> Text {
     .join(",")
 }
 
+// Copies all that follows the table's instructions, apart from the verdict's first line.
+fn warnings_in(plan: Str) -> List<Text> {
+  rest = plan.cut_text("turn it upright.\n").1 else panic("the instructions are missing")
+  rest.lines()
+    .filter(line => not line.is_empty() and not line.starts_with("The folded booklet"))
+    .map(line => if line.strip_prefix("  ") is some(fault) { "fault: {fault}" } else { Text(line) })
+}
+
 test "the table's numbers are printed exactly if pasting them makes the table's booklet" (
   request: Request,
 ) with scenarios {
   with_tool(() => {
     names = request.page_names()
+    document = names + ["(blank)"]
     for command in ["sheets", "sheets --old"] {
       plan = request.output_of(command)
       numbers = numbers_in(plan, names.size)
       ran = request.run("{command} --numbers")
-      if paste(numbers, names + ["(blank)"], request.is_long_edge) == make_booklet(plan) {
-        expect ran == printed(numbers)
+      if paste(numbers, document, request.is_long_edge) == make_booklet(plan) {
+        expect ran == numbered(numbers, document.size, warnings_in(plan))
       } else {
-        expect ran.exit_code == 2 and ran.stdout == ""
+        expect ran.exit_code == 2 and ran.stdout == "" and ran.stderr.lines().size == 1
         expect ran.stderr.contains(if plan.contains("loose") { "--loose-center" } else { "--flip" })
       }
     }
