@@ -20,6 +20,7 @@
 9. The numbers that I paste are those of the very sheets that `sheets` lists for the same list and
    options.
 10. A title reads the same wherever it's printed.
+11. When I get numbers, I'm told every fault and cost that the table would have told me, and no other.
 
 ## Other rules
 - The C module in legacy/ stands for the funeral home's own.
@@ -49,6 +50,8 @@
   in either version. It names the option that's in the way, `--loose-center` first, and exits with 2,
   since it isn't the list that's refused. `--loose-center` works if no loose sheet is used, and
   `--flip long-edge` if every back is blank.
+- The numbers' warnings come after the numbers, and not at all if that output is lost. If standard
+  error can't be written, the numbers are still printed and the exit code is still 0.
 - In a list without places, the blank that lines up a facing pair goes on the first left-hand page
   after the previous pair, or inside the front cover. A single blank at the end goes inside the back
   cover. Two spare blanks go on different spreads, around unmarked pages. If no two unmarked inside

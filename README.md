@@ -70,6 +70,17 @@ print. It follows the table, and each blank is the number of that empty page.
 
     $ tmp/main sheets --numbers samples/service.txt
     6,1,7,7,5,2,3,4
+    booklet: these numbers need a document of 7 pages, the last one empty
+
+The second line goes to standard error. Check it against your document, since an extra page there
+would be printed in place of the blanks. It's followed by the table's line about the cost of places,
+if there is one, or with `--old`, by each fault of those sheets. The exit code is still 0.
+
+    $ tmp/main sheets --old --numbers samples/service.txt
+    7,1,2,7,6,3,4,5
+    booklet: these numbers need a document of 7 pages, the last one empty
+    booklet: fault: [4] Her Life doesn't face the page before it
+    booklet: fault: [6] With Our Thanks is a cover, but isn't on the outside
 
 A number can't turn a page upside down or ask for a half sheet, so pasting would spoil sheets that
 need either. For those, `--numbers` prints no numbers, says why and exits with 2. That happens with
@@ -161,8 +172,9 @@ What's proved is:
   `compare` prints. One script also folds the printed table for 150,002 pages, and another runs a
   million pages with places.
 - For the same lists, the numbers are copied from the printed table into a model of a print dialog.
-  `--numbers` has to print them exactly if that makes the table's booklet. A script checks them against
-  each version's table for a million pages. They haven't been pasted into a real dialog.
+  `--numbers` has to print them exactly if that makes the table's booklet, and then to name that
+  dialog's document and repeat the table's cost and faults. A script checks the numbers and those
+  warnings against each version's table for a million pages. No real dialog has been tried.
 - For made-up titles, with right-to-left letters, odd spaces, invisible characters and the table's own
   words, a model of the screen checks that each page is seen in its cell and the right way up. A title
   that spells "upside down" with look-alike letters from another alphabet isn't put in quotes.

@@ -48,14 +48,17 @@ fn read_pages(command: Command) -> List<Page> {
   }
 }
 
-fn run(options: Options, order: Order) -> Text {
+// The text is for standard output, and the warnings are for standard error.
+data Output { text: Text, warnings: List<Text> = [] }
+
+fn run(options: Options, order: Order) -> Output {
   // Unless you ask for the old version, the sheets that are listed are the ones that the proofs are
   // about, on your stock and for your printer.
   claim if options.command is :sheets(_, sheets)
       and not sheets.is_old
       and not sheets.is_numbers_only {
     succeeds
-      and result == report.describe_sheets(
+      and result.text == report.describe_sheets(
         order,
         imposition.impose(order, options.stock(), options.flip),
         options.flip,
@@ -68,7 +71,7 @@ fn run(options: Options, order: Order) -> Text {
   claim if options.command is :compare(_) {
     succeeds
       and last old_module.impose(order.pages.size, options.flip) returned old_job
-      and result == report.describe_comparison(
+      and result.text == report.describe_comparison(
         order,
         old_job.fold(options.flip),
         imposition.impose(order, options.stock(), options.flip).fold(options.flip),
@@ -79,7 +82,9 @@ fn run(options: Options, order: Order) -> Text {
   claim if options.command is :sheets(_, sheets) and sheets.is_numbers_only and not sheets.is_old {
     job = imposition.impose(order, options.stock(), options.flip)
     succeeds == print_dialog.can_be_pasted(job)
-      and if succeeds { result == print_dialog.line_to_paste(job, order.pages.size) }
+      and if succeeds {
+        result.text == print_dialog.line_to_paste(job, order.pages.size)
+      }
   }
 
   claim if options.command is :sheets(_, sheets) and sheets.is_old {
@@ -87,10 +92,10 @@ fn run(options: Options, order: Order) -> Text {
       and if sheets.is_numbers_only {
         succeeds == print_dialog.can_be_pasted(old_job)
           and if succeeds {
-            result == print_dialog.line_to_paste(old_job, order.pages.size)
+            result.text == print_dialog.line_to_paste(old_job, order.pages.size)
           }
       } else {
-        succeeds and result == report.describe_sheets(order, old_job, options.flip)
+        succeeds and result.text == report.describe_sheets(order, old_job, options.flip)
       }
   }
 
@@ -108,15 +113,25 @@ fn run(options: Options, order: Order) -> Text {
         imposition.impose(order, options.stock(), flip)
       }
 
-      if sheets.is_numbers_only { return print_dialog.line_to_paste(job, order.pages.size) }
-      if sheets.is_old { return report.describe_sheets(order, job, flip) }
-      without_places = imposition.impose_without_places(order, options.stock(), flip)
-      report.describe_sheets(order, job, flip, without_places)
+      without_places = if sheets.is_old {
+        none
+      } else {
+        imposition.impose_without_places(order, options.stock(), flip)
+      }
+
+      if sheets.is_numbers_only {
+        Output {
+          text: print_dialog.line_to_paste(job, order.pages.size),
+          warnings: report.warnings_for_numbers(order, job, flip, without_places),
+        }
+      } else {
+        Output { text: report.describe_sheets(order, job, flip, without_places) }
+      }
     }
     :compare(_) => {
       old_booklet = old_module.impose(order.pages.size, flip).fold(flip)
       new_booklet = imposition.impose(order, options.stock(), flip).fold(flip)
-      report.describe_comparison(order, old_booklet, new_booklet)
+      Output { text: report.describe_comparison(order, old_booklet, new_booklet) }
     }
   }
 }
@@ -137,7 +152,9 @@ fn main() -> u8 {
       and order.pages == pages
   }
 
-  claim if result == 0 { last run returned text and io.printed() == text.bytes }
+  claim if result == 0 {
+    last run returned output and io.printed() == output.text.bytes
+  }
 
   // A list that was read is refused exactly if it has a conflict, and then it gets no report.
   claim (result == exit_refused)
@@ -173,9 +190,11 @@ fn main() -> u8 {
     return io.report(exit_bad_input, "booklet: {obstacle.message}, so print from the table")
   }
 
-  io.write_stdout(output) catch e {
+  io.write_stdout(output.text) catch e {
     return io.report(exit_output_lost, "booklet: the output is incomplete: {e}")
   }
+
+  for warning in output.warnings { print_message(warning) }
 
   0
 }

@@ -556,10 +556,10 @@ test "each command names every place that clashes" with scenarios {
   })
 }
 
-test "--numbers prints the table's page numbers, and nothing else" with scenarios {
+test "--numbers prints the table's page numbers, and nothing else to paste" with scenarios {
   with_tool(() => {
-    expect run_command("sheets --numbers -", input: service) == printed("6,1,7,7,5,2,3,4")
-    expect run_command("sheets --old --numbers -", input: service) == printed("7,1,2,7,6,3,4,5")
+    expect run_command("sheets --numbers -", input: service)
+      == numbered("6,1,7,7,5,2,3,4", document_pages: 7)
   })
 }
 
@@ -629,7 +629,7 @@ test "--numbers counts pages, and not the list's comments or empty lines" with s
   with_tool(() => {
     write_file("requiem.txt", requiem)
     expect run_command("sheets --numbers --flip short-edge requiem.txt")
-      == printed("12,1,2,11,10,3,4,9,8,5,6,7")
+      == numbered("12,1,2,11,10,3,4,9,8,5,6,7", document_pages: 13)
   })
 }
 
@@ -641,7 +641,10 @@ test "--numbers keeps pages in their places" with scenarios {
     page With Our Thanks
     """
   with_tool(() => {
-    expect run_command("sheets --numbers -", input: input) == printed("4,1,5,3,5,2,5,5")
+    expect run_command("sheets --numbers -", input: input)
+      == numbered("4,1,5,3,5,2,5,5", document_pages: 5, [
+        "Sheets needed: 2 with these places, 1 without.",
+      ])
   })
 }
 
@@ -649,11 +652,12 @@ test "--numbers goes with any options that need no turned page or loose sheet" w
   with_tool(() => {
     covers = "page In Loving Memory\npage With Our Thanks\n"
     for options in ["", "--flip long-edge ", "--loose-center "] {
-      expect run_command("sheets --numbers {options}-", input: covers) == printed("2,1,3,3")
+      expect run_command("sheets --numbers {options}-", input: covers)
+        == numbered("2,1,3,3", document_pages: 3)
     }
 
     expect run_command("sheets --numbers --old --loose-center service.txt")
-      == printed("7,1,2,7,6,3,4,5")
+      == numbered("7,1,2,7,6,3,4,5", document_pages: 7, old_service_faults)
   })
 }
 
@@ -694,6 +698,16 @@ test "--numbers fails on a refused list or a bad line just as sheets does" with 
 
     expect run_command("sheets --numbers {options}", input: "page A\nB")
       == failed(2, ["line 2: expected `page TITLE` or `facing TITLE`"])
+  })
+}
+
+test "numbers that are lost get no warnings" with scenarios {
+  with_tool(() => {
+    process = start_command("sheets --old --numbers service.txt")
+    process.close_output()
+    expect process.wait_for_exit(1m) == 3
+    expect process.stderr().lines() is [line]
+      and line.starts_with("booklet: the output is incomplete")
   })
 }
 

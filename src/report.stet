@@ -1,7 +1,7 @@
 // The words that the command prints.
 import ./columns
 import ./comparison { Place, Stop, View }
-import ./faults
+import ./faults { Fault }
 import ./imposition { half_sheets }
 import ./order { Conflict, Order, Page, has_conflict }
 import ./paper { Flip, Panel, PrintJob, Side }
@@ -132,14 +132,18 @@ fn sheet_count(job: PrintJob) -> Text {
   if job.loose_sheet is none { "{job.sheets.size}" } else { "{job.sheets.size}.5" }
 }
 
+fn describe_cost(job: PrintJob, without_places: PrintJob?) -> Text? {
+  plain = try without_places
+  if job.panel_count() <= plain.panel_count() { return none }
+  "Sheets needed: {sheet_count(job)} with these places, {sheet_count(plain)} without."
+}
+
 fn cost_line(job: PrintJob, without_places: PrintJob?) -> Text {
   // There is a line exactly if the places take more paper.
   claim result.is_empty()
     != (without_places is some(other) and half_sheets(job) > half_sheets(other))
 
-  plain = without_places else return ""
-  if job.panel_count() <= plain.panel_count() { return "" }
-  "Sheets needed: {sheet_count(job)} with these places, {sheet_count(plain)} without.\n"
+  if describe_cost(job, without_places) is some(cost) { "{cost}\n" } else { "" }
 }
 
 spec fn is_side_row(row: [Text], number: Int, name: Str, side: Side) -> Bool {
@@ -212,6 +216,22 @@ pub fn describe_sheets(
   "{listed}\n{instructions(job, flip)}{cost_line(job, without_places)}\n{checked}"
 }
 
+// What whoever pastes the numbers needs to know: the document that they're for, and the cost and
+// the faults that describe_sheets gives.
+pub fn warnings_for_numbers(
+  order: Order,
+  job: PrintJob,
+  flip: Flip,
+  without_places: PrintJob? = none,
+) -> List<Text> {
+  var warnings: List<Text> = [
+    "these numbers need a document of {order.pages.size + 1} pages, the last one empty",
+  ]
+  if describe_cost(job, without_places) is some(cost) { warnings.push(cost) }
+  found = faults.find(order, job.fold(flip))
+  warnings + found.map(fault => "fault: {describe_fault(order.pages, fault)}")
+}
+
 fn place_name(place: Place) -> Text {
   match place {
     :front_cover => "Front cover"
@@ -273,6 +293,10 @@ fn summary(stops: [Stop]) -> Text {
   "A mourner would see something different in {count.with_noun("place", "places")}, marked *.\n"
 }
 
+fn describe_fault(pages: [Page], fault: Fault) -> Text {
+  "{page_name(pages, fault.page)} {faults.complaint(fault.kind)}"
+}
+
 fn verdict(subject: Str, order: Order, booklet: [Panel]) -> Text {
   claim result.ends_with(".\n") == rules.are_kept(order.pages, booklet)
   claim if rules.are_kept(order.pages, booklet) { result == subject.bytes + " keeps every rule.\n" }
@@ -285,7 +309,7 @@ fn verdict(subject: Str, order: Order, booklet: [Panel]) -> Text {
   for fault in found {
     invariant text.size >= 2 and text[text.size - 2] != '.'
 
-    text.add("  {page_name(order.pages, fault.page)} {faults.complaint(fault.kind)}\n")
+    text.add("  {describe_fault(order.pages, fault)}\n")
   }
 
   text
