@@ -1,11 +1,7 @@
 # Notes
 
 ## Open questions
-1. Can your print dialog turn a page upside down, or print a half sheet? The ticket says that
-   `--numbers` goes with the other options, but a line of numbers can ask for neither. Pasted as it
-   is, it would leave the backs upside down on a long-edge printer, against rule 2. It would put both
-   pages of a loose sheet on one side of a whole sheet, against rules 1 and 7. So for now, just those
-   sheets get no numbers.
+None.
 
 ## Rules that must always hold
 1. Every page that I supply appears exactly once in the folded booklet, and in my order.
@@ -47,9 +43,9 @@
   panel, even if the page meant for that cover was printed earlier.
 - The numbers in "Sheets needed" have no commas, like the sheets' numbers in the table.
 - `sheets --numbers` prints no numbers if the table has a loose sheet or a page to draw upside down,
-  in either version. It names the option that's in the way, `--loose-center` first, and exits with 2,
-  since it isn't the list that's refused. `--loose-center` works if no loose sheet is used, and
-  `--flip long-edge` if every back is blank.
+  in either version, since my print dialog can do neither. It names the option that's in the way,
+  `--loose-center` first, and exits with 2, since it isn't the list that's refused. `--loose-center`
+  works if no loose sheet is used, and `--flip long-edge` if every back is blank.
 - The numbers' warnings come after the numbers, and not at all if that output is lost. If standard
   error can't be written, the numbers are still printed and the exit code is still 0.
 - In a list without places, the blank that lines up a facing pair goes on the first left-hand page
