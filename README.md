@@ -148,6 +148,10 @@ What's proved is:
   table's order. It's the page's number in your list, or for a blank, the number after your last page.
   In the new version, no page shares the blanks' number. With `--old`, the numbers follow the C
   module's sheets. That it gives the same sheets on every run is only tested.
+- **The warnings.** With the numbers, you're told of a document of your pages plus one. Then come the
+  table's line about the cost, if it has one, and a line for each fault of those sheets. So the
+  document is the only warning exactly if the sheets keep the rules and your places take no more paper.
+  A run that fails gives none of these. That the faults have the table's words and order is only tested.
 - **No numbers.** They're withheld exactly if the sheets have a loose one or a page upside down, and
   then the run fails. The new version's short-edge sheets always get their numbers, unless one is
   loose. The message, and that nothing else is printed for you to paste, are only tested.

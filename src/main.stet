@@ -99,6 +99,24 @@ fn run(options: Options, order: Order) -> Output {
       }
   }
 
+  // The numbers come with the warnings for those same sheets, and nothing else has any.
+  claim if succeeds {
+    match options.command {
+      :sheets(_, sheets) if sheets.is_numbers_only and sheets.is_old => last old_module.impose(
+        order.pages.size, options.flip,
+      ) returned old_job
+        and result.warnings == report.warnings_for_numbers(order, old_job, options.flip)
+      :sheets(_, sheets) if sheets.is_numbers_only => result.warnings
+        == report.warnings_for_numbers(
+          order,
+          imposition.impose(order, options.stock(), options.flip),
+          options.flip,
+          imposition.impose_without_places(order, options.stock(), options.flip),
+        )
+      else => result.warnings.is_empty()
+    }
+  }
+
   // Only the numbers can be withheld.
   claim if fails {
     options.command is :sheets(_, sheets) and sheets.is_numbers_only
@@ -143,6 +161,15 @@ fn print_message(message: Str) {
   _ = Stderr.write("booklet: {message}\n")
 }
 
+fn print_warnings(warnings: [Text]) {
+  claim Stderr.write.calls.size == warnings.size
+  claim every at, warning in warnings {
+    Stderr.write.calls[at].args.bytes == "booklet: " + warning.bytes + "\n"
+  }
+
+  for warning in warnings { print_message(warning) }
+}
+
 fn main() -> u8 {
   // A run that succeeds has printed its report on the pages that it read, and nothing else.
   claim before run(options, order) {
@@ -155,6 +182,10 @@ fn main() -> u8 {
   claim if result == 0 {
     last run returned output and io.printed() == output.text.bytes
   }
+
+  // It has given its warnings too, and a run that fails has given none.
+  claim print_warnings.calls.size == Int(result == 0)
+  claim before print_warnings(warnings) { last run returned output and warnings == output.warnings }
 
   // A list that was read is refused exactly if it has a conflict, and then it gets no report.
   claim (result == exit_refused)
@@ -194,7 +225,6 @@ fn main() -> u8 {
     return io.report(exit_output_lost, "booklet: the output is incomplete: {e}")
   }
 
-  for warning in output.warnings { print_message(warning) }
-
+  print_warnings(output.warnings)
   0
 }

@@ -224,6 +224,25 @@ pub fn warnings_for_numbers(
   flip: Flip,
   without_places: PrintJob? = none,
 ) -> List<Text> {
+  spec cost_in_table = cost_line(job, without_places)
+  spec faults_in_table = faults.find(order, job.fold(flip))
+  spec first_fault = if cost_in_table.is_empty() { 1 } else { 2 }
+
+  claim result.size == first_fault + faults_in_table.size
+  claim result[0]
+    == "these numbers need a document of "
+      + signed_decimal(order.pages.size + 1)
+      + " pages, the last one empty"
+  claim cost_in_table.is_empty() or cost_in_table == result[1].bytes + "\n"
+  claim every at, fault in faults_in_table {
+    result[first_fault + at] == "fault: " + describe_fault(order.pages, fault).bytes
+  }
+
+  // If you're only told of the document, the sheets keep the rules and the places waste no paper.
+  claim (result.size == 1)
+    == (rules.are_kept(order.pages, job.fold(flip))
+      and not (without_places is some(other) and half_sheets(job) > half_sheets(other)))
+
   var warnings: List<Text> = [
     "these numbers need a document of {order.pages.size + 1} pages, the last one empty",
   ]
