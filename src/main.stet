@@ -101,19 +101,15 @@ fn run(options: Options, order: Order) -> Output {
 
   // The numbers come with the warnings for those same sheets, and nothing else has any.
   claim if succeeds {
-    match options.command {
-      :sheets(_, sheets) if sheets.is_numbers_only and sheets.is_old => last old_module.impose(
-        order.pages.size, options.flip,
-      ) returned old_job
+    if not (options.command is :sheets(_, sheets) and sheets.is_numbers_only) {
+      result.warnings.is_empty()
+    } else if options.command is :sheets(_, sheets) and sheets.is_old {
+      last old_module.impose(order.pages.size, options.flip) returned old_job
         and result.warnings == report.warnings_for_numbers(order, old_job, options.flip)
-      :sheets(_, sheets) if sheets.is_numbers_only => result.warnings
-        == report.warnings_for_numbers(
-          order,
-          imposition.impose(order, options.stock(), options.flip),
-          options.flip,
-          imposition.impose_without_places(order, options.stock(), options.flip),
-        )
-      else => result.warnings.is_empty()
+    } else {
+      job = imposition.impose(order, options.stock(), options.flip)
+      without_places = imposition.impose_without_places(order, options.stock(), options.flip)
+      result.warnings == report.warnings_for_numbers(order, job, options.flip, without_places)
     }
   }
 
