@@ -30,6 +30,28 @@ fn numbered(numbers: Str, document_pages: Int, warnings: [Text] = []) -> Command
   CommandResult { ..printed(numbers), stderr: as_messages([document] + warnings) }
 }
 
+// All that `sheets` prints with this table. An example gives only the parts that aren't as usual.
+fn listed(
+  table: Str,
+  edge: Str = "short",
+  has_loose_sheet: Bool = false,
+  cost: Str? = none,
+  verdict: Str = "The folded booklet keeps every rule.",
+) -> CommandResult {
+  var lines: List<Text> = [
+    "Print on both sides, in landscape, flipping on the {edge} edge.",
+    "Fold each sheet with its front outward, and nest them with sheet 1 outermost.",
+  ]
+  if has_loose_sheet {
+    lines.push("Print the loose half sheet in portrait, also flipping on the {edge} edge.")
+    lines.push("Lay it in the center, with its front toward the front cover.")
+  }
+
+  lines.push("Draw a page upside down where it says so, and the flip will turn it upright.")
+  if cost is some(line) { lines.push(line) }
+  printed("{table}\n\n{lines.join("\n")}\n\n{verdict}")
+}
+
 test "sheets lists the new version's sheets" with scenarios {
   expected = """
     Sheet  Side   Left                 Right
@@ -50,21 +72,19 @@ test "sheets lists the new version's sheets" with scenarios {
 }
 
 test "sheets lists the old version's sheets, for a long-edge printer" with scenarios {
-  expected = """
+  table = """
     Sheet  Side   Left                 Right
     1      front  (blank)              [1] A
     1      back   [3] C (upside down)  [2] B (upside down)
-
-    Print on both sides, in landscape, flipping on the long edge.
-    Fold each sheet with its front outward, and nest them with sheet 1 outermost.
-    Draw a page upside down where it says so, and the flip will turn it upright.
-
+    """
+  verdict = """
     The folded booklet has 1 fault:
       [3] C is a cover, but isn't on the outside
     """
   with_tool(() => {
     input = "page A\npage B\npage C"
-    expect run_command("sheets --old --flip long-edge -", input: input) == printed(expected)
+    expect run_command("sheets --old --flip long-edge -", input: input)
+      == listed(table, edge: "long", verdict: verdict)
   })
 }
 
@@ -352,7 +372,7 @@ test "the center pages get the back of the innermost sheet" with scenarios {
     page Directions
     page With Our Thanks
     """
-  expected = """
+  table = """
     Sheet  Side   Left                 Right
     1      front  [8] With Our Thanks  [1] In Loving Memory
     1      back   [2] Psalm 23         (blank)
@@ -360,15 +380,9 @@ test "the center pages get the back of the innermost sheet" with scenarios {
     2      back   (blank)              [6] The Reading
     3      front  [5] Abide with Me    (blank)
     3      back   [3] Portrait         [4] Her Life
-
-    Print on both sides, in landscape, flipping on the short edge.
-    Fold each sheet with its front outward, and nest them with sheet 1 outermost.
-    Draw a page upside down where it says so, and the flip will turn it upright.
-
-    The folded booklet keeps every rule.
     """
   with_tool(() => {
-    expect run_command("sheets -", input: input) == printed(expected)
+    expect run_command("sheets -", input: input) == listed(table)
   })
 }
 
@@ -379,19 +393,13 @@ test "on one sheet, the center spread is inside the covers" with scenarios {
     facing@center Her Life
     page With Our Thanks
     """
-  expected = """
+  table = """
     Sheet  Side   Left                 Right
     1      front  [4] With Our Thanks  [1] In Loving Memory
     1      back   [2] Portrait         [3] Her Life
-
-    Print on both sides, in landscape, flipping on the short edge.
-    Fold each sheet with its front outward, and nest them with sheet 1 outermost.
-    Draw a page upside down where it says so, and the flip will turn it upright.
-
-    The folded booklet keeps every rule.
     """
   with_tool(() => {
-    expect run_command("sheets -", input: input) == printed(expected)
+    expect run_command("sheets -", input: input) == listed(table)
   })
 }
 
@@ -404,23 +412,17 @@ test "sheets says what it costs that a center page gets no loose sheet" with sce
     facing Her Life
     page With Our Thanks
     """
-  expected = """
+  table = """
     Sheet  Side   Left                        Right
     1      front  [6] With Our Thanks         [1] In Loving Memory
     1      back   (blank)                     [2] Psalm 23 (upside down)
     2      front  (blank)                     [3] Order of Service
     2      back   [5] Her Life (upside down)  [4] Portrait (upside down)
-
-    Print on both sides, in landscape, flipping on the long edge.
-    Fold each sheet with its front outward, and nest them with sheet 1 outermost.
-    Draw a page upside down where it says so, and the flip will turn it upright.
-    Sheets needed: 2 with these places, 1.5 without.
-
-    The folded booklet keeps every rule.
     """
+  cost = "Sheets needed: 2 with these places, 1.5 without."
   with_tool(() => {
     expect run_command("sheets --loose-center --flip long-edge -", input: input)
-      == printed(expected)
+      == listed(table, edge: "long", cost: cost)
   })
 }
 
@@ -431,24 +433,17 @@ test "sheets says when the places take a loose sheet" with scenarios {
     page@left Abide with Me
     page With Our Thanks
     """
-  expected = """
+  table = """
     Sheet  Side   Left                             Right
     1      front  [4] With Our Thanks              [1] In Loving Memory
     1      back   (blank)                          (blank)
     loose  front  [2] Order of Service
     loose  back   [3] Abide with Me (upside down)
-
-    Print on both sides, in landscape, flipping on the short edge.
-    Fold each sheet with its front outward, and nest them with sheet 1 outermost.
-    Print the loose half sheet in portrait, also flipping on the short edge.
-    Lay it in the center, with its front toward the front cover.
-    Draw a page upside down where it says so, and the flip will turn it upright.
-    Sheets needed: 1.5 with these places, 1 without.
-
-    The folded booklet keeps every rule.
     """
+  cost = "Sheets needed: 1.5 with these places, 1 without."
   with_tool(() => {
-    expect run_command("sheets --loose-center -", input: input) == printed(expected)
+    expect run_command("sheets --loose-center -", input: input)
+      == listed(table, has_loose_sheet: true, cost: cost)
   })
 }
 
@@ -486,19 +481,13 @@ test "a title that begins with @ is bad input in every command" with scenarios {
 
 test "an @ later in a title is printed as it is" with scenarios {
   input = "page In Loving Memory\npage@inside-back Reception @center Hall\npage With Our Thanks\n"
-  expected = """
+  table = """
     Sheet  Side   Left                 Right
     1      front  [3] With Our Thanks  [1] In Loving Memory
     1      back   (blank)              [2] Reception @center Hall
-
-    Print on both sides, in landscape, flipping on the short edge.
-    Fold each sheet with its front outward, and nest them with sheet 1 outermost.
-    Draw a page upside down where it says so, and the flip will turn it upright.
-
-    The folded booklet keeps every rule.
     """
   with_tool(() => {
-    expect run_command("sheets -", input: input) == printed(expected)
+    expect run_command("sheets -", input: input) == listed(table)
   })
 }
 
