@@ -1,5 +1,7 @@
 // These tests run the real main on a simulated machine.
 import server/scenarios { CommandResult, run_command, start_command, write_file }
+import ./command_tests/made_up_lists { Request }
+import ./command_tests/proofreader { complaints_about, expected_verdict }
 import ./made_up_titles { Pieces, title_of }
 import ./print_shop { make_booklet, paste, table_of }
 import ./screen { displayed }
@@ -711,139 +713,12 @@ test "only sheets takes --numbers, and the help shows it" with scenarios {
 
 // The rest of these tests judge generated lists by the printed text alone.
 
-table Title | typed: Str            | shown: Str {
-  plain     | "Hymn"                | "Hymn"
-  accented  | "Zoë, 1941–2026"      | "Zoë, 1941–2026"
-  wide      | "追悼"                | "追悼"
-  blank     | "(blank)"             | "(blank)"
-  numbered  | "[1] Psalm"           | "[1] Psalm"
-  turned    | "Photo (upside down)" | `"Photo (upside down)"`
-  verdict   | "keeps every rule."   | "keeps every rule."
-}
-
-type Item = single(Title) | pair(Title, Title) | left(Title) | right(Title)
-type Items = List<Item> where it.size <= 40
-
-type Center =
-  | single(Title)
-  | both(Title, Title)
-  | first_of_pair(Title, Title)
-  | second_of_pair(Title, Title)
-
-data Request {
-  front: Title,
-  inside_front: Title?,
-  inside: Items,
-  center: (Center, Items)?,  // with the items that follow it
-  inside_back: Title?,
-  back: Title,
-  keeps_places: Bool,
-  allows_loose: Bool,
-  is_long_edge: Bool,
-}
-
-// A line has its first word, its place or "", and its title.
-type Line = (Text, Text, Title)
-
-table item_lines(item: Item) -> List<Line> {
-  :single(title)     => [("page", "", title)]
-  :pair(left, right) => [("page", "", left), ("facing", "", right)]
-  :left(title)       => [("page", "@left", title)]
-  :right(title)      => [("page", "@right", title)]
-}
-
-table center_lines(center: Center) -> List<Line> {
-  :single(title)               => [("page", "@center", title)]
-  :both(left, right)           => [("page", "@center", left), ("page", "@center", right)]
-  :first_of_pair(left, right)  => [("page", "@center", left), ("facing", "", right)]
-  :second_of_pair(left, right) => [("page", "", left), ("facing", "@center", right)]
-}
-
-fn Request.lines(self) -> List<Line> {
-  var lines: List<Line> = [("page", "", @front)]
-  if @inside_front is some(title) { lines.push(("page", "@inside-front", title)) }
-  for item in @inside { lines.append(item_lines(item)) }
-  if @center is some((center, after)) {
-    lines.append(center_lines(center))
-    for item in after { lines.append(item_lines(item)) }
-  }
-
-  if @inside_back is some(title) { lines.push(("page", "@inside-back", title)) }
-  lines.push(("page", "", @back))
-  if not @keeps_places {
-    for edit line in lines { line.1 = "" }
-  }
-
-  lines
-}
-
-fn Request.page_names(self) -> List<Text> {
-  lines = @lines()
-  List.filled_by(lines.size, at => "[{at + 1}] {lines[at].2.shown}")
-}
-
-fn Request.run(self, command: Str) -> CommandResult {
-  loose = if @allows_loose { "--loose-center " } else { "" }
-  flip = if @is_long_edge { "long-edge" } else { "short-edge" }
-  input = @lines().map(((word, place, title)) => "{word}{place} {title.typed}\n").join("")
-  run_command("{command} {loose}--flip {flip} -", input: input)
-}
-
-fn Request.output_of(self, command: Str) -> Text {
-  ran = @run(command)
-  expect ran.exit_code == 0 and ran.stderr == ""
-  ran.stdout
-}
-
-fn place_complaint(spreads: [List<Text>], name: Str, place: Str) -> Text? {
-  match place {
-    "@left" if not spreads.any(spread => spread[0] == name) => "isn't on a left-hand page"
-    "@right" if not spreads.any(spread => spread[1] == name) => "isn't on a right-hand page"
-    "@inside-front" if spreads[0][0] != name => "isn't inside the front cover"
-    "@inside-back" if spreads[spreads.size - 1][1] != name => "isn't inside the back cover"
-    "@center" if spreads.size % 2 == 0 or not spreads[spreads.size / 2].has(name) =>
-      "isn't on the center spread"
-    else => none
-  }
-}
-
-// Returns the complaints that a person with the list in hand would have about covers, pairs and
-// places.
-fn Request.complaints(self, booklet: [Text]) -> List<Text> {
-  names = @page_names()
-  spreads = booklet[1..booklet.size - 1].chunks(2).map(spread => copy spread)
-  var complaints = List<Text>()
-  for at, (word, place, _) in @lines() {
-    if word == "facing" and not spreads.any(spread => spread == names[at - 1..at + 1]) {
-      complaints.push("{names[at]} doesn't face the page before it")
-    }
-
-    if place_complaint(spreads, names[at], place) is some(complaint) {
-      complaints.push("{names[at]} {complaint}")
-    }
-  }
-
-  for (cover, outside) in [(0, 0), (names.size - 1, booklet.size - 1)] {
-    if booklet[outside] != names[cover] {
-      complaints.push("{names[cover]} is a cover, but isn't on the outside")
-    }
-  }
-
-  complaints
-}
-
-fn expected_verdict(subject: Str, complaints: [Text]) -> Text {
-  if complaints.is_empty() { return "{subject} keeps every rule.\n" }
-  listed = complaints.map(complaint => "  {complaint}\n").join("")
-  "{subject} has {complaints.size.with_noun("fault")}:\n{listed}"
-}
-
 test "a booklet made from the printed table keeps every rule" (request: Request) with scenarios {
   with_tool(() => {
     plan = request.output_of("sheets")
     booklet = make_booklet(plan)
     expect booklet.filter(cell => cell != "(blank)") == request.page_names()
-    expect request.complaints(booklet) == []
+    expect complaints_about(request, booklet) == []
     expect plan.ends_with("\n\nThe folded booklet keeps every rule.\n")
     expect plan.contains("flipping on the long edge") == request.is_long_edge
     expect plan.contains("flipping on the short edge") != request.is_long_edge
@@ -878,7 +753,7 @@ test "the old version's table has the faults that are listed under it" (request:
     while expected.size % 4 != 0 { expected.push("(blank)") }
     expect booklet == expected
     expect plan.ends_with(
-      "\n\n" + expected_verdict("The folded booklet", request.complaints(booklet))
+      "\n\n" + expected_verdict("The folded booklet", complaints_about(request, booklet))
     )
   })
 }
@@ -957,7 +832,7 @@ test "compare stars just the places where the two printed booklets differ" (requ
       "something different in {stars.with_noun("place")}, marked *"
     }
 
-    old_verdict = expected_verdict("The old version", request.complaints(old_booklet))
+    old_verdict = expected_verdict("The old version", complaints_about(request, old_booklet))
     compared = request.output_of("compare")
     expect table_of(compared) == rows
     expect compared.cut_text("\n\n").1
