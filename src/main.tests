@@ -1,57 +1,19 @@
 // These tests run the real main on a simulated machine.
-import server/scenarios { CommandResult, run_command, start_command, write_file }
+import server/scenarios { run_command, start_command, write_file }
 import ./command_tests/made_up_lists { Request }
 import ./command_tests/proofreader { complaints_about, expected_verdict }
-import ./made_up_titles { Pieces, title_of }
+import ./command_tests/results { failed, listed, numbered, printed }
 import ./print_shop { make_booklet, paste, table_of }
-import ./screen { displayed }
 
-const service: Str = embed "../samples/service.txt"
+pub const service: Str = embed "../samples/service.txt"
 
 const old_service_faults: List<Text> = [
   "fault: [4] Her Life doesn't face the page before it",
   "fault: [6] With Our Thanks is a cover, but isn't on the outside",
 ]
 
-fn with_tool(scene: fn()) {
+pub fn with_tool(scene: fn()) {
   scenarios.run(main, autostart: false, files: [("service.txt", service)], scene)
-}
-
-fn printed(text: Str) -> CommandResult { CommandResult { stdout: "{text}\n" } }
-
-fn as_messages(messages: [Text]) -> Text {
-  messages.map(message => "booklet: {message}\n").join("")
-}
-
-fn failed(exit_code: u8, messages: [Text]) -> CommandResult {
-  CommandResult { exit_code, stderr: as_messages(messages) }
-}
-
-fn numbered(numbers: Str, document_pages: Int, warnings: [Text] = []) -> CommandResult {
-  document = "these numbers need a document of {document_pages} pages, the last one empty"
-  CommandResult { ..printed(numbers), stderr: as_messages([document] + warnings) }
-}
-
-// All that `sheets` prints with this table. An example gives only the parts that aren't as usual.
-fn listed(
-  table: Str,
-  edge: Str = "short",
-  has_loose_sheet: Bool = false,
-  cost: Str? = none,
-  verdict: Str = "The folded booklet keeps every rule.",
-) -> CommandResult {
-  var lines: List<Text> = [
-    "Print on both sides, in landscape, flipping on the {edge} edge.",
-    "Fold each sheet with its front outward, and nest them with sheet 1 outermost.",
-  ]
-  if has_loose_sheet {
-    lines.push("Print the loose half sheet in portrait, also flipping on the {edge} edge.")
-    lines.push("Lay it in the center, with its front toward the front cover.")
-  }
-
-  lines.push("Draw a page upside down where it says so, and the flip will turn it upright.")
-  if cost is some(line) { lines.push(line) }
-  printed("{table}\n\n{lines.join("\n")}\n\n{verdict}")
 }
 
 test "sheets lists the new version's sheets" with scenarios {
@@ -109,155 +71,6 @@ test "sheets says how to print and place a loose sheet" with scenarios {
   with_tool(() => {
     input = "page A\npage B\npage C\npage D\npage E"
     expect run_command("sheets --loose-center -", input: input) == printed(expected)
-  })
-}
-
-test "a refusal names each conflict, and prints no sheets" with scenarios {
-  with_tool(() => {
-    input = "facing A\nfacing B\npage C\nfacing D\nfacing E"
-    expect run_command("sheets -", input: input) == failed(1, [
-      "refused: the front cover, [1] A, has no page before it to face",
-      "refused: [2] B can't face the front cover, [1] A",
-      "refused: [4] D can't face both [3] C and [5] E",
-      "refused: [4] D can't face the back cover, [5] E",
-    ])
-
-    expect run_command("sheets -", input: "page A")
-      == failed(1, ["refused: a booklet needs a page for each of its two covers"])
-  })
-}
-
-// Bit n of `marks` is set if the page at index n is marked as facing.
-fn expected_refusal(page_count: Int, marks: Int) -> List<Text> {
-  names = List.filled_by(page_count, at => "[{at + 1}] P")
-  var lines = List<Text>()
-  for at, name in names {
-    if (marks >> at) % 2 == 0 { continue }
-    if at == 0 {
-      lines.push("the front cover, {name}, has no page before it to face")
-    }
-
-    if at == 1 { lines.push("{name} can't face the front cover, {names[0]}") }
-    if at > 0 and at + 1 < page_count and (marks >> (at + 1)) % 2 == 1 {
-      lines.push("{name} can't face both {names[at - 1]} and {names[at + 1]}")
-    }
-
-    if at == page_count - 1 {
-      lines.push("{names[at - 1]} can't face the back cover, {name}")
-    }
-  }
-
-  lines.map(line => "refused: {line}")
-}
-
-test "each command names every conflict of any list of up to 6 pages" with scenarios {
-  command = each("sheets -", "sheets --old -", "compare -")
-  page_count = each(2..=6)
-  with_tool(() => {
-    for marks in 0..1 << page_count {
-      lines =
-        List.filled_by(page_count, at => if (marks >> at) % 2 == 1 { "facing P" } else { "page P" })
-      ran = run_command(command, input: lines.join("\n"))
-      expected = expected_refusal(page_count, marks)
-      if expected.is_empty() {
-        expect ran.exit_code == 0 and ran.stderr == ""
-      } else {
-        expect ran == failed(1, expected)
-      }
-    }
-  })
-}
-
-test "bad input exits with 2" with scenarios {
-  with_tool(() => {
-    expect run_command("sheets -", input: "page A\nB")
-      == failed(2, ["line 2: expected `page TITLE` or `facing TITLE`"])
-    expect run_command("sheets lost") == failed(2, ["\"lost\": no such file or folder"])
-    expect run_command("sheets --flip sideways service.txt").exit_code == 2
-  })
-}
-
-test "a title can't send codes to the terminal" with scenarios {
-  with_tool(() => {
-    for input in ["page \x1b[31mA\npage B", "page \x1b[31mA\nfacing B"] {
-      ran = run_command("sheets -", input: input)
-      expect (ran.stdout + ran.stderr).contains("[1] \u{fffd}[31mA")
-    }
-  })
-}
-
-test "a title can't pass for the instruction to draw its page upside down" with scenarios {
-  with_tool(() => {
-    input = "page A\npage B (upside down)\npage (upside down)\npage D"
-    expect run_command("sheets -", input: input).stdout.lines()[2]
-      == `1      back   [2] "B (upside down)"  [3] "(upside down)"`
-    expect run_command("sheets --flip long-edge -", input: input).stdout.lines()[2]
-      == `1      back   [3] "(upside down)" (upside down)  [2] "B (upside down)" (upside down)`
-  })
-}
-
-test "a title that only looks like that instruction is quoted too" with scenarios {
-  title = each("B (upside\u{a0}down)", "B (upside down\u{200b})", "B (Upside Down)")
-  with_tool(() => {
-    plan = run_command("sheets -", input: "page A\npage {title}\npage C").stdout
-    cell = table_of(displayed(plan))[2][2]
-    expect cell.lower_ascii() == `[2] "b (upside down)"`
-  })
-}
-
-test "spaces in a title can't make it look like two cells" with scenarios {
-  with_tool(() => {
-    plan = run_command("sheets -", input: "page A\npage Hymn  [4] verses\npage C").stdout
-    expect table_of(plan)[2] == ["1", "back", "[2] Hymn [4] verses", "(blank)"]
-  })
-}
-
-test "a pasted title isn't garbled by its tab or its direction marks" with scenarios {
-  title = each("Psalm\t23", "Psalm \u{200f}23", "\u{202a}Psalm 23\u{202c}")
-  with_tool(() => {
-    plan = run_command("sheets -", input: "page A\npage {title}\npage C").stdout
-    expect table_of(plan)[2][2] == "[2] Psalm 23"
-  })
-}
-
-test "Hebrew titles are displayed on their own sides of the sheet" with scenarios {
-  with_tool(() => {
-    plan = run_command("sheets -", input: "page A\npage תהילים\nfacing קדיש\npage D").stdout
-    expect table_of(displayed(plan))[2]
-      == ["1", "back", "[2] {displayed("תהילים")}", "[3] {displayed("קדיש")}"]
-  })
-}
-
-test "a refusal leaves the mark after a Hebrew or Arabic title invisible" with scenarios {
-  command = each("sheets -", "sheets --old -", "sheets --numbers -", "compare -")
-  with_tool(() => {
-    expect run_command(command, input: "page Cover\nfacing שלום\npage Back\n")
-      == failed(1, ["refused: [2] שלום\u{200e} can't face the front cover, [1] Cover"])
-
-    input = "page Cover\npage سلام\nfacing دعاء\nfacing قرآن\npage Back\n"
-    expect run_command(command, input: input) == failed(1, [
-      "refused: [3] دعاء\u{200e} can't face both [2] سلام\u{200e} and [4] قرآن\u{200e}",
-    ])
-  })
-}
-
-test "a title reads the same wherever it's printed" (pieces: Pieces) with scenarios {
-  // The ending keeps the title from being empty. A log would cut the long one short.
-  title = title_of(pieces) + each(".", "\x1b[31m", ".".repeat(1001))
-  with_tool(() => {
-    input = "page A\npage {title}"
-    name = table_of(run_command("sheets -", input: input).stdout)[1][2]
-    fault = "{name} is a cover, but isn't on the outside"
-    expect run_command("sheets --old -", input: input).stdout.ends_with("\n  {fault}\n")
-    expect run_command("sheets --old --numbers -", input: input)
-      == numbered("3,1,2,3", document_pages: 3, ["fault: {fault}"])
-
-    compared = run_command("compare -", input: input).stdout
-    expect table_of(compared).last() == ["new", name]
-    expect compared.contains("\n  {fault}\n")
-
-    expect run_command("sheets -", input: "page A\nfacing {title}\npage C")
-      == failed(1, ["refused: {name} can't face the front cover, [1] A"])
   })
 }
 
@@ -449,104 +262,6 @@ test "sheets says when the places take a loose sheet" with scenarios {
   })
 }
 
-test "an unknown place is bad input" with scenarios {
-  with_tool(() => {
-    input = "page In Loving Memory\npage@middle Portrait\npage With Our Thanks\n"
-    expect run_command("sheets -", input: input) == failed(2, [
-      "line 2: expected left, right, inside-front, inside-back or center after the `@`",
-    ])
-  })
-}
-
-test "a title that begins with @ is bad input in every command" with scenarios {
-  command = each("sheets", "sheets --old", "sheets --numbers", "sheets --old --numbers", "compare")
-  spaced = """
-    page In Loving Memory
-    page @center Portrait
-    page Order of Service
-    page Her Life
-    page Abide with Me
-    page With Our Thanks
-    """
-  placed = """
-    page In Loving Memory
-    page Portrait
-    facing@right @centre Her Life
-    page With Our Thanks
-    """
-  message = "a title can't begin with `@`, so join a place to its word, as in `page@center`"
-  with_tool(() => {
-    expect run_command("{command} -", input: spaced) == failed(2, ["line 2: {message}"])
-    expect run_command("{command} -", input: placed) == failed(2, ["line 3: {message}"])
-  })
-}
-
-test "an @ later in a title is printed as it is" with scenarios {
-  input = "page In Loving Memory\npage@inside-back Reception @center Hall\npage With Our Thanks\n"
-  table = """
-    Sheet  Side   Left                 Right
-    1      front  [3] With Our Thanks  [1] In Loving Memory
-    1      back   (blank)              [2] Reception @center Hall
-    """
-  with_tool(() => {
-    expect run_command("sheets -", input: input) == listed(table)
-  })
-}
-
-test "center pages that can't share a spread are refused" with scenarios {
-  input = """
-    page In Loving Memory
-    page@center Portrait
-    page Abide with Me
-    page@center Her Life
-    page With Our Thanks
-    """
-  with_tool(() => {
-    expect run_command("sheets -", input: input) == failed(1, [
-      "refused: [2] Portrait can't share the center spread with [4] Her Life, since they aren't neighbors",
-    ])
-  })
-}
-
-test "a center spread inside the front cover leaves no room for more pages" with scenarios {
-  input = """
-    page In Loving Memory
-    page@inside-front Portrait
-    facing@center Her Life
-    page Abide with Me
-    page With Our Thanks
-    """
-  with_tool(() => {
-    expect run_command("compare -", input: input) == failed(1, [
-      "refused: [3] Her Life can't be on the center spread and face [2] Portrait inside the front "
-        + "cover, since that leaves no room for [4] Abide with Me",
-    ])
-  })
-}
-
-test "each command names every place that clashes" with scenarios {
-  command = each("sheets -", "sheets --old -", "compare -")
-  with_tool(() => {
-    sides =
-      "page@right A\npage@inside-back B\npage@right C\nfacing@left D\npage@inside-front E\npage F"
-    expect run_command(command, input: sides) == failed(1, [
-      "refused: [1] A is a cover, so it can't be given a place",
-      "refused: [2] B can't be inside the back cover, since it comes before [3] C",
-      "refused: [3] C can't be on a right-hand page and face the page after it, [4] D",
-      "refused: [4] D can't be on a left-hand page and face the page before it, [3] C",
-      "refused: [5] E can't be inside the front cover, since it comes after [4] D",
-    ])
-
-    centers = "page A\npage B\nfacing@center C\npage@center D\nfacing@inside-back E\npage F"
-    expect run_command(command, input: centers) == failed(1, [
-      "refused: [3] C can't share the center spread with [4] D and also face [2] B",
-      "refused: [4] D can't share the center spread with [3] C and also face [5] E",
-      "refused: [4] D can't be on the center spread and face [5] E inside the back cover, since "
-        + "that leaves no room for [3] C",
-    ])
-  })
-}
-
 test "--numbers prints the table's page numbers, and nothing else to paste" with scenarios {
   with_tool(() => {
     expect run_command("sheets --numbers -", input: service)
@@ -679,19 +394,6 @@ test "--numbers prints nothing that would put a loose sheet on a whole one" with
   })
 }
 
-test "--numbers fails on a refused list or a bad line just as sheets does" with scenarios {
-  options = each("-", "--old -", "--flip long-edge --loose-center -")
-  with_tool(() => {
-    refused = "page In Loving Memory\npage Portrait\nfacing@left Her Life\npage With Our Thanks\n"
-    expect run_command("sheets --numbers {options}", input: refused) == failed(1, [
-      "refused: [3] Her Life can't be on a left-hand page and face the page before it, [2] Portrait",
-    ])
-
-    expect run_command("sheets --numbers {options}", input: "page A\nB")
-      == failed(2, ["line 2: expected `page TITLE` or `facing TITLE`"])
-  })
-}
-
 test "numbers that are lost get no warnings" with scenarios {
   with_tool(() => {
     process = start_command("sheets --old --numbers service.txt")
@@ -699,15 +401,6 @@ test "numbers that are lost get no warnings" with scenarios {
     expect process.wait_for_exit(1m) == 3
     expect process.stderr().lines() is [line]
       and line.starts_with("booklet: the output is incomplete")
-  })
-}
-
-test "only sheets takes --numbers, and the help shows it" with scenarios {
-  with_tool(() => {
-    expect run_command("compare --numbers -", input: service)
-      == failed(2, ["unknown option --numbers (see --help)"])
-    expect run_command("--help").stdout.contains("--numbers")
-    expect run_command("sheets --help").stdout.contains("\n  --numbers ")
   })
 }
 

@@ -9,7 +9,7 @@ import ./rules
 import ./titles
 
 // A page's number is its place in the list, so it's the same in both versions.
-fn page_name(pages: [Page], page: Size) -> Text {
+pub fn page_name(pages: [Page], page: Size) -> Text {
   claim reads_as(result, :upright(page))
 
   "[{page + 1}] {titles.for_print(pages[page].title)}"
