@@ -12,6 +12,13 @@ test "bad input exits with 2" with scenarios {
   })
 }
 
+test "a file's name can't send codes to the terminal" with scenarios {
+  with_tool(() => {
+    expect run_command("sheets \x1b[31mlost")
+      == failed(2, [`"\x1b[31mlost": no such file or folder`])
+  })
+}
+
 test "an unknown place is bad input" with scenarios {
   with_tool(() => {
     input = "page In Loving Memory\npage@middle Portrait\npage With Our Thanks\n"

@@ -45,6 +45,23 @@ test "compare finds no difference where the old version was right" with scenario
   })
 }
 
+test "compare reads a list that a word processor saved" with scenarios {
+  input = "\u{feff}page In Loving Memory\r\npage Psalm\t23\r\nfacing Her   Life\u{2028}"
+    + "page With Our Thanks"
+  expected = """
+      Front cover  both  [1] In Loving Memory
+      Spread 1     both  [2] Psalm 23          [3] Her Life
+      Back cover   both  [4] With Our Thanks
+
+    A mourner would see no difference.
+    The old version keeps every rule.
+    The new version keeps every rule.
+    """
+  with_tool(() => {
+    expect run_command("compare -", input: input) == printed(expected)
+  })
+}
+
 test "compare shows the spread that a loose sheet saves" with scenarios {
   expected = """
       Front cover  both  [1] A
@@ -62,6 +79,34 @@ test "compare shows the spread that a loose sheet saves" with scenarios {
     """
   with_tool(() => {
     input = "page A\npage B\npage C\npage D\npage E\npage F"
+    expect run_command("compare --loose-center -", input: input) == printed(expected)
+  })
+}
+
+test "a missing spread's note doesn't widen a column of longer titles" with scenarios {
+  input = """
+    page In Loving Memory
+    page Order of Service
+    page Portrait
+    page Her Life
+    page Abide with Me
+    page With Our Thanks
+    """
+  expected = """
+      Front cover  both  [1] In Loving Memory
+      Spread 1     both  [2] Order of Service  [3] Portrait
+      Spread 2     both  [4] Her Life          [5] Abide with Me
+    * Spread 3     old   [6] With Our Thanks   (blank)
+                   new   (no such spread)
+    * Back cover   old   (blank)
+                   new   [6] With Our Thanks
+
+    A mourner would see something different in 2 places, marked *.
+    The old version has 1 fault:
+      [6] With Our Thanks is a cover, but isn't on the outside
+    The new version keeps every rule.
+    """
+  with_tool(() => {
     expect run_command("compare --loose-center -", input: input) == printed(expected)
   })
 }

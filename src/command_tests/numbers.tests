@@ -10,6 +10,12 @@ const old_service_faults: List<Text> = [
   "fault: [6] With Our Thanks is a cover, but isn't on the outside",
 ]
 
+const cannot_turn_pages =
+  "--numbers can't turn pages upside down, as --flip long-edge needs here, so print from the table"
+
+const cannot_ask_for_half_sheet =
+  "--numbers can't ask for the half sheet that --loose-center uses here, so print from the table"
+
 test "--numbers prints the table's page numbers, and nothing else to paste" with scenarios {
   with_tool(() => {
     expect run_command("sheets --numbers -", input: service)
@@ -55,6 +61,33 @@ test "--numbers keeps pages in their places" with scenarios {
       == numbered("4,1,5,3,5,2,5,5", document_pages: 5, [
         "Sheets needed: 2 with these places, 1 without.",
       ])
+  })
+}
+
+test "--numbers has the blanks where the table would" with scenarios {
+  without_places = """
+    page In Loving Memory
+    page Portrait
+    facing Her Life
+    page Abide with Me
+    page With Our Thanks
+    """
+  with_places = """
+    page In Loving Memory
+    page@inside-front Psalm 23
+    page Welcome
+    page@right Order of Service
+    page Gospel
+    page Eulogy
+    page Prayers
+    page@inside-back Directions
+    page With Our Thanks
+    """
+  with_tool(() => {
+    expect run_command("sheets --numbers -", input: without_places)
+      == numbered("5,1,2,6,6,3,4,6", document_pages: 6)
+    expect run_command("sheets --numbers -", input: with_places)
+      == numbered("9,1,2,8,10,10,3,7,6,4,10,5", document_pages: 10)
   })
 }
 
@@ -122,10 +155,8 @@ test "--old --numbers gives the faults of those sheets" with scenarios {
 test "--numbers prints nothing that would leave a page upside down" with scenarios {
   command = each("sheets", "sheets --old")
   with_tool(() => {
-    expect run_command("{command} --numbers --flip long-edge service.txt") == failed(2, [
-      "--numbers can't turn pages upside down, as --flip long-edge needs here, so print from the "
-        + "table",
-    ])
+    expect run_command("{command} --numbers --flip long-edge service.txt")
+      == failed(2, [cannot_turn_pages])
   })
 }
 
@@ -138,11 +169,25 @@ test "--numbers prints nothing that would put a loose sheet on a whole one" with
       "page A\npage@right B\npage@left C\npage D",
     ] {
       expect run_command("sheets --numbers --loose-center --flip {flip} -", input: input)
-        == failed(2, [
-          "--numbers can't ask for the half sheet that --loose-center uses here, so print from the "
-            + "table",
-        ])
+        == failed(2, [cannot_ask_for_half_sheet])
     }
+  })
+}
+
+test "--numbers names the loose sheet if a page is upside down as well" with scenarios {
+  input = """
+    page In Loving Memory
+    page Order of Service
+    page Portrait
+    page Her Life
+    page Abide with Me
+    page With Our Thanks
+    """
+  with_tool(() => {
+    expect run_command("sheets --numbers --flip long-edge -", input: input)
+      == failed(2, [cannot_turn_pages])
+    expect run_command("sheets --numbers --loose-center --flip long-edge -", input: input)
+      == failed(2, [cannot_ask_for_half_sheet])
   })
 }
 

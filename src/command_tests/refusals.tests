@@ -18,6 +18,13 @@ test "a refusal names each conflict, and prints no sheets" with scenarios {
   })
 }
 
+test "a list of one page is only told that it's too short, even if it has a place" with scenarios {
+  with_tool(() => {
+    expect run_command("sheets -", input: "page@center In Loving Memory\n")
+      == failed(1, ["refused: a booklet needs a page for each of its two covers"])
+  })
+}
+
 // Bit n of `marks` is set if the page at index n is marked as facing.
 fn expected_refusal(page_count: Int, marks: Int) -> List<Text> {
   names = List.filled_by(page_count, at => "[{at + 1}] P")

@@ -44,6 +44,23 @@ test "a title can't pass for the instruction to draw its page upside down" with 
   })
 }
 
+test "the old version's table quotes such a title too" with scenarios {
+  input = "page In Loving Memory\npage Photo (upside down)\npage With Our Thanks\n"
+  table = """
+    Sheet  Side   Left                               Right
+    1      front  (blank)                            [1] In Loving Memory
+    1      back   [3] With Our Thanks (upside down)  [2] "Photo (upside down)" (upside down)
+    """
+  verdict = """
+    The folded booklet has 1 fault:
+      [3] With Our Thanks is a cover, but isn't on the outside
+    """
+  with_tool(() => {
+    expect run_command("sheets --old --flip long-edge -", input: input)
+      == listed(table, edge: "long", verdict: verdict)
+  })
+}
+
 test "a title that only looks like that instruction is quoted too" with scenarios {
   title = each("B (upside\u{a0}down)", "B (upside down\u{200b})", "B (Upside Down)")
   with_tool(() => {
