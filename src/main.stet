@@ -10,6 +10,8 @@ import ./paper { Flip }
 import ./print_dialog
 import ./report
 
+const program_name = "booklet"
+
 const exit_refused: u8 = 1
 const exit_bad_input: u8 = 2
 const exit_output_lost: u8 = 3
@@ -150,11 +152,18 @@ fn run(options: Options, order: Order) -> Output {
   }
 }
 
-// Any message with a title goes this way, since io.report and io.print_error would spell out the
-// mark after a right-to-left one. titles.for_print has already made it safe for a terminal.
+// Every message of ours goes this way, since io.report and io.print_error would spell out the mark
+// after a right-to-left title. It's written as it is, so it has to be safe for a terminal already.
+// titles.for_print sees to that for a title, and an io.Error for a file's name.
 fn print_message(message: Str) {
   // If this fails, there's nowhere left to say so.
-  _ = Stderr.write("booklet: {message}\n")
+  _ = Stderr.write("{program_name}: {message}\n")
+}
+
+// Returns the exit code, for main to return.
+fn give_up(exit_code: u8, message: Str) -> u8 {
+  print_message(message)
+  exit_code
 }
 
 fn print_warnings(warnings: [Text]) {
@@ -196,12 +205,12 @@ fn main() -> u8 {
   claim if run failed { result == exit_bad_input and io.write_stdout never called }
   claim if result == exit_output_lost { io.write_stdout called }
 
-  options = cli.read<Options>("booklet") catch e { return cli.report(e) }
+  options = cli.read<Options>(program_name) catch e { return cli.report(e) }
   pages = read_pages(options.command) catch e {
     return match e {
-      io.Error(reason) => io.report(exit_bad_input, "booklet: {reason}")
+      io.Error(reason) => give_up(exit_bad_input, "{reason}")
       page_list.BadLine(bad) =>
-        io.report(exit_bad_input, "booklet: line {bad.line_number}: {bad.mistake.message}")
+        give_up(exit_bad_input, "line {bad.line_number}: {bad.mistake.message}")
     }
   }
 
@@ -214,11 +223,11 @@ fn main() -> u8 {
   }
 
   output = run(options, order) catch obstacle {
-    return io.report(exit_bad_input, "booklet: {obstacle.message}, so print from the table")
+    return give_up(exit_bad_input, "{obstacle.message}, so print from the table")
   }
 
   io.write_stdout(output.text) catch e {
-    return io.report(exit_output_lost, "booklet: the output is incomplete: {e}")
+    return give_up(exit_output_lost, "the output is incomplete: {e}")
   }
 
   print_warnings(output.warnings)
