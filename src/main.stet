@@ -7,6 +7,7 @@ import ./order { Order, Page, is_free_of_conflict }
 import ./padding { Stock }
 import ./page_list
 import ./paper { Flip }
+import ./plan { Plan, new_plan, old_plan }
 import ./print_dialog
 import ./report
 
@@ -53,102 +54,73 @@ fn read_pages(command: Command) -> List<Page> {
 // The text is for standard output, and the warnings are for standard error.
 data Output { text: Text, warnings: List<Text> = [] }
 
-fn run(options: Options, order: Order) -> Output {
-  // Unless you ask for the old version, the sheets that are listed are the ones that the proofs are
-  // about, on your stock and for your printer.
-  claim if options.command is :sheets(_, sheets)
-      and not sheets.is_old
-      and not sheets.is_numbers_only {
-    succeeds
-      and result.text == report.describe_sheets(
-        order,
-        imposition.impose(order, options.stock(), options.flip),
-        options.flip,
-        imposition.impose_without_places(order, options.stock(), options.flip),
-      )
+fn choose_plan(order: Order, stock: Stock, flip: Flip, is_old: Bool) -> Plan {
+  claim if is_old {
+    last old_plan(order, flip) returned plan and result == plan
+  } else {
+    result == new_plan(order, stock, flip)
   }
 
-  // The comparison is of the old module's sheets for this list and those same new sheets, each
-  // folded and under its own name.
-  claim if options.command is :compare(_) {
-    succeeds
-      and last old_module.impose(order.pages.size, options.flip) returned old_job
-      and result.text == report.describe_comparison(
-        order,
-        old_job.fold(options.flip),
-        imposition.impose(order, options.stock(), options.flip).fold(options.flip),
-      )
-  }
+  if is_old { old_plan(order, flip) } else { new_plan(order, stock, flip) }
+}
 
-  // The numbers are those of the same sheets as the table, in either version.
-  claim if options.command is :sheets(_, sheets) and sheets.is_numbers_only and not sheets.is_old {
-    job = imposition.impose(order, options.stock(), options.flip)
-    succeeds == print_dialog.can_be_pasted(job)
-      and if succeeds {
-        result.text == print_dialog.line_to_paste(job, order.pages.size)
-      }
-  }
-
-  claim if options.command is :sheets(_, sheets) and sheets.is_old {
-    last old_module.impose(order.pages.size, options.flip) returned old_job
-      and if sheets.is_numbers_only {
-        succeeds == print_dialog.can_be_pasted(old_job)
-          and if succeeds {
-            result.text == print_dialog.line_to_paste(old_job, order.pages.size)
-          }
-      } else {
-        succeeds and result.text == report.describe_sheets(order, old_job, options.flip)
-      }
-  }
-
-  // The numbers come with the warnings for those same sheets, and nothing else has any.
-  claim if succeeds {
-    if not (options.command is :sheets(_, sheets) and sheets.is_numbers_only) {
-      result.warnings.is_empty()
-    } else if options.command is :sheets(_, sheets) and sheets.is_old {
-      last old_module.impose(order.pages.size, options.flip) returned old_job
-        and result.warnings == report.warnings_for_numbers(order, old_job, options.flip)
-    } else {
-      job = imposition.impose(order, options.stock(), options.flip)
-      without_places = imposition.impose_without_places(order, options.stock(), options.flip)
-      result.warnings == report.warnings_for_numbers(order, job, options.flip, without_places)
-    }
-  }
-
-  // Only the numbers can be withheld.
-  claim if fails {
-    options.command is :sheets(_, sheets) and sheets.is_numbers_only
-  }
-
-  flip = options.flip
-  match options.command {
-    :sheets(_, sheets) => {
-      job = if sheets.is_old {
-        old_module.impose(order.pages.size, flip)
-      } else {
-        imposition.impose(order, options.stock(), flip)
-      }
-
-      without_places = if sheets.is_old {
-        none
-      } else {
-        imposition.impose_without_places(order, options.stock(), flip)
-      }
-
-      if sheets.is_numbers_only {
-        Output {
-          text: print_dialog.line_to_paste(job, order.pages.size),
-          warnings: report.warnings_for_numbers(order, job, flip, without_places),
+// Fails if the numbers are withheld.
+fn run_sheets(order: Order, stock: Stock, flip: Flip, sheets: SheetOptions) -> Output {
+  // The table, the numbers and their warnings are all of one plan, in the version you asked for.
+  claim last choose_plan(order, stock, flip, sheets.is_old) returned plan
+    and if sheets.is_numbers_only {
+      succeeds == print_dialog.can_be_pasted(plan.job)
+        and if succeeds {
+          result.text == print_dialog.line_to_paste(plan.job, order.pages.size)
+            and result.warnings == report.warnings_for_numbers(order, plan, flip)
         }
-      } else {
-        Output { text: report.describe_sheets(order, job, flip, without_places) }
-      }
+    } else {
+      succeeds and result == Output { text: report.describe_sheets(order, plan, flip) }
     }
-    :compare(_) => {
-      old_booklet = old_module.impose(order.pages.size, flip).fold(flip)
-      new_booklet = imposition.impose(order, options.stock(), flip).fold(flip)
-      Output { text: report.describe_comparison(order, old_booklet, new_booklet) }
+
+  plan = choose_plan(order, stock, flip, sheets.is_old)
+  if not sheets.is_numbers_only {
+    return Output { text: report.describe_sheets(order, plan, flip) }
+  }
+
+  Output {
+    text: print_dialog.line_to_paste(plan.job, order.pages.size),
+    warnings: report.warnings_for_numbers(order, plan, flip),
+  }
+}
+
+fn run_compare(order: Order, stock: Stock, flip: Flip) -> Output {
+  // The comparison is of each version's sheets for this list, folded and under its own name.
+  claim last old_module.impose(order.pages.size, flip) returned old_job
+    and result.text == report.describe_comparison(
+      order,
+      old_job.fold(flip),
+      imposition.impose(order, stock, flip).fold(flip),
+    )
+  claim result.warnings.is_empty()
+
+  old_booklet = old_module.impose(order.pages.size, flip).fold(flip)
+  new_booklet = imposition.impose(order, stock, flip).fold(flip)
+  Output { text: report.describe_comparison(order, old_booklet, new_booklet) }
+}
+
+fn run(options: Options, order: Order) -> Output {
+  // Each command ends just as its own function does, on your stock and for your printer.
+  claim match options.command {
+    :sheets(_, sheets) => if succeeds {
+      last run_sheets(order, options.stock(), options.flip, sheets) returned output
+        and result == output
+    } else {
+      run_sheets(order, options.stock(), options.flip, sheets) failed
     }
+    :compare(_) => succeeds
+      and last run_compare(order, options.stock(), options.flip) returned output
+      and result == output
+  }
+
+  match options.command {
+    :sheets(_, sheets) => run_sheets(order, options.stock(), options.flip, sheets)
+    :compare(_) => run_compare(order, options.stock(), options.flip)
   }
 }
 

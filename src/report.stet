@@ -2,9 +2,9 @@
 import ./columns
 import ./comparison { Place, Stop, View }
 import ./faults { Fault }
-import ./imposition { half_sheets }
 import ./order { Conflict, Order, Page, has_conflict }
 import ./paper { Flip, Panel, PrintJob, Side }
+import ./plan { Cost, Plan }
 import ./rules
 import ./titles
 
@@ -128,22 +128,13 @@ fn instructions(job: PrintJob, flip: Flip) -> Text {
   text
 }
 
-fn sheet_count(job: PrintJob) -> Text {
-  if job.loose_sheet is none { "{job.sheets.size}" } else { "{job.sheets.size}.5" }
+fn sheet_count(panel_count: Int) -> Text {
+  if panel_count % 4 == 0 { "{panel_count / 4}" } else { "{panel_count / 4}.5" }
 }
 
-fn describe_cost(job: PrintJob, without_places: PrintJob?) -> Text? {
-  plain = try without_places
-  if job.panel_count() <= plain.panel_count() { return none }
-  "Sheets needed: {sheet_count(job)} with these places, {sheet_count(plain)} without."
-}
-
-fn cost_line(job: PrintJob, without_places: PrintJob?) -> Text {
-  // There is a line exactly if the places take more paper.
-  claim result.is_empty()
-    != (without_places is some(other) and half_sheets(job) > half_sheets(other))
-
-  if describe_cost(job, without_places) is some(cost) { "{cost}\n" } else { "" }
+fn describe_cost(cost: Cost) -> Text {
+  (with_places, without) = (sheet_count(cost.with_places), sheet_count(cost.without_places))
+  "Sheets needed: {with_places} with these places, {without} without."
 }
 
 spec fn is_side_row(row: [Text], number: Int, name: Str, side: Side) -> Bool {
@@ -196,58 +187,48 @@ fn sheet_rows(pages: [Page], job: PrintJob) -> List<List<Text>> {
   rows
 }
 
-pub fn describe_sheets(
-  order: Order,
-  job: PrintJob,
-  flip: Flip,
-  without_places: PrintJob? = none,
-) -> Text {
-  // The table and the instructions are for the very job and flip that the last line judges.
+pub fn describe_sheets(order: Order, plan: Plan, flip: Flip) -> Text {
+  // The table and the instructions are for the very job and flip that the last line judges. They're
+  // followed by the cost if there is one, and otherwise by an empty line.
   claim result.starts_with(
-    columns.line_up(sheet_rows(order.pages, job)).bytes
+    columns.line_up(sheet_rows(order.pages, plan.job)).bytes
       + "\n"
-      + instructions(job, flip).bytes
-      + cost_line(job, without_places).bytes
+      + instructions(plan.job, flip).bytes
+      + if plan.cost is some(cost) { describe_cost(cost).bytes + "\n" } else { "\n".bytes }
   )
-  claim result.ends_with("keeps every rule.\n") == rules.are_kept(order.pages, job.fold(flip))
+  claim result.ends_with("keeps every rule.\n") == rules.are_kept(order.pages, plan.job.fold(flip))
 
-  checked = verdict("The folded booklet", order, job.fold(flip))
-  listed = columns.line_up(sheet_rows(order.pages, job))
-  "{listed}\n{instructions(job, flip)}{cost_line(job, without_places)}\n{checked}"
+  checked = verdict("The folded booklet", order, plan.job.fold(flip))
+  listed = columns.line_up(sheet_rows(order.pages, plan.job))
+  cost_line = if plan.cost is some(cost) { "{describe_cost(cost)}\n" } else { "" }
+  "{listed}\n{instructions(plan.job, flip)}{cost_line}\n{checked}"
 }
 
 // What whoever pastes the numbers needs to know: the document that they're for, and the cost and
 // the faults that describe_sheets gives.
-pub fn warnings_for_numbers(
-  order: Order,
-  job: PrintJob,
-  flip: Flip,
-  without_places: PrintJob? = none,
-) -> List<Text> {
-  spec cost_in_table = cost_line(job, without_places)
-  spec faults_in_table = faults.find(order, job.fold(flip))
-  spec first_fault = if cost_in_table.is_empty() { 1 } else { 2 }
+pub fn warnings_for_numbers(order: Order, plan: Plan, flip: Flip) -> List<Text> {
+  spec faults_in_table = faults.find(order, plan.job.fold(flip))
+  spec first_fault = if plan.cost is none { 1 } else { 2 }
 
   claim result.size == first_fault + faults_in_table.size
   claim result[0]
     == "these numbers need a document of "
       + signed_decimal(order.pages.size + 1)
       + " pages, the last one empty"
-  claim cost_in_table.is_empty() or cost_in_table == result[1].bytes + "\n"
+  claim if plan.cost is some(cost) { result[1] == describe_cost(cost) }
   claim every at, fault in faults_in_table {
     result[first_fault + at] == "fault: " + describe_fault(order.pages, fault).bytes
   }
 
   // If you're only told of the document, the sheets keep the rules and the places waste no paper.
   claim (result.size == 1)
-    == (rules.are_kept(order.pages, job.fold(flip))
-      and not (without_places is some(other) and half_sheets(job) > half_sheets(other)))
+    == (rules.are_kept(order.pages, plan.job.fold(flip)) and plan.cost is none)
 
   var warnings: List<Text> = [
     "these numbers need a document of {order.pages.size + 1} pages, the last one empty",
   ]
-  if describe_cost(job, without_places) is some(cost) { warnings.push(cost) }
-  found = faults.find(order, job.fold(flip))
+  if plan.cost is some(cost) { warnings.push(describe_cost(cost)) }
+  found = faults.find(order, plan.job.fold(flip))
   warnings + found.map(fault => "fault: {describe_fault(order.pages, fault)}")
 }
 

@@ -1,13 +1,13 @@
 // How titles are printed, in the tables and in messages.
 import unicode
 import server/scenarios { run_command }
-import ../imposition
 import ../made_up_titles { Pieces, title_of }
 import ../main { with_tool }
 import ../notation { panels }
 import ../order { Order, Page }
 import ../padding { Stock }
 import ../paper { Flip }
+import ../plan { new_plan }
 import ../print_shop { table_of }
 import ../report { describe_comparison, describe_sheets, page_name }
 import ../screen { displayed }
@@ -140,10 +140,10 @@ fn Sample.with_plain_titles(self) -> Sample {
 
 fn Sample.reports(self) -> List<Text> {
   order = Order(@pages())
-  job = imposition.impose(order, @stock, @flip)
+  plan = new_plan(order, @stock, @flip)
   [
-    describe_sheets(order, job, @flip),
-    describe_comparison(order, panels("1 2 3 4 5 _ _ _"), job.fold(@flip)),
+    describe_sheets(order, plan, @flip),
+    describe_comparison(order, panels("1 2 3 4 5 _ _ _"), plan.job.fold(@flip)),
   ]
 }
 
