@@ -9,7 +9,10 @@ import ./page_list
 import ./paper { Flip }
 import ./plan { Plan, new_plan, old_plan }
 import ./print_dialog
-import ./report
+import ./report/comparison_table { describe_comparison }
+import ./report/refusals { describe_conflict }
+import ./report/sheet_table { describe_sheets }
+import ./report/warnings { warnings_for_numbers }
 
 const program_name = "booklet"
 
@@ -72,27 +75,25 @@ fn run_sheets(order: Order, stock: Stock, flip: Flip, sheets: SheetOptions) -> O
       succeeds == print_dialog.can_be_pasted(plan.job)
         and if succeeds {
           result.text == print_dialog.line_to_paste(plan.job, order.pages.size)
-            and result.warnings == report.warnings_for_numbers(order, plan, flip)
+            and result.warnings == warnings_for_numbers(order, plan, flip)
         }
     } else {
-      succeeds and result == Output { text: report.describe_sheets(order, plan, flip) }
+      succeeds and result == Output { text: describe_sheets(order, plan, flip) }
     }
 
   plan = choose_plan(order, stock, flip, sheets.is_old)
-  if not sheets.is_numbers_only {
-    return Output { text: report.describe_sheets(order, plan, flip) }
-  }
+  if not sheets.is_numbers_only { return Output { text: describe_sheets(order, plan, flip) } }
 
   Output {
     text: print_dialog.line_to_paste(plan.job, order.pages.size),
-    warnings: report.warnings_for_numbers(order, plan, flip),
+    warnings: warnings_for_numbers(order, plan, flip),
   }
 }
 
 fn run_compare(order: Order, stock: Stock, flip: Flip) -> Output {
   // The comparison is of each version's sheets for this list, folded and under its own name.
   claim last old_module.impose(order.pages.size, flip) returned old_job
-    and result.text == report.describe_comparison(
+    and result.text == describe_comparison(
       order,
       old_job.fold(flip),
       imposition.impose(order, stock, flip).fold(flip),
@@ -101,7 +102,7 @@ fn run_compare(order: Order, stock: Stock, flip: Flip) -> Output {
 
   old_booklet = old_module.impose(order.pages.size, flip).fold(flip)
   new_booklet = imposition.impose(order, stock, flip).fold(flip)
-  Output { text: report.describe_comparison(order, old_booklet, new_booklet) }
+  Output { text: describe_comparison(order, old_booklet, new_booklet) }
 }
 
 fn run(options: Options, order: Order) -> Output {
@@ -188,7 +189,7 @@ fn main() -> u8 {
 
   order = Order(pages) catch refusal {
     for conflict in refusal.conflicts {
-      print_message("refused: {report.describe_conflict(pages, conflict)}")
+      print_message("refused: {describe_conflict(pages, conflict)}")
     }
 
     return exit_refused

@@ -9,7 +9,9 @@ import ../padding { Stock }
 import ../paper { Flip }
 import ../plan { new_plan }
 import ../print_shop { table_of }
-import ../report { describe_comparison, describe_sheets, page_name }
+import ../report/comparison_table { describe_comparison }
+import ../report/page_names { page_name }
+import ../report/sheet_table { describe_sheets }
 import ../screen { displayed }
 import ./results { failed, listed, numbered }
 

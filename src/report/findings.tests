@@ -1,4 +1,4 @@
-import ./notation { pages_of, panels }
+import ../notation { pages_of, panels }
 
 // Neither version makes most of these faults, so no run of the command shows their words.
 test "a verdict says what is wrong with each page" {
