@@ -20,8 +20,13 @@ pub fn describe_fault(pages: [Page], fault: Fault) -> Text {
 }
 
 pub fn verdict(subject: Str, order: Order, booklet: [Panel]) -> Text {
-  claim result.ends_with(".\n") == rules.are_kept(order.pages, booklet)
   claim if rules.are_kept(order.pages, booklet) { result == subject.bytes + " keeps every rule.\n" }
+
+  // A report ends in its verdict, and claims to end in "keeps every rule." only if that's true. A
+  // title can have those very words, so the proof goes by the full stop: no fault ends in one.
+  claim result.ends_with(".\n") == rules.are_kept(order.pages, booklet)
+
+  // That proof also needs the report's last two bytes to be the verdict's own.
   claim result.size >= 2
 
   found = faults.find(order, booklet)
@@ -29,6 +34,7 @@ pub fn verdict(subject: Str, order: Order, booklet: [Panel]) -> Text {
 
   var text = "{subject} has {found.size.with_noun("fault", "faults")}:\n"
   for fault in found {
+    // The last line so far has no full stop before its line break.
     invariant text.size >= 2 and text[text.size - 2] != '.'
 
     text.add("  {describe_fault(order.pages, fault)}\n")
