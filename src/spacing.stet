@@ -1,5 +1,13 @@
 // Spaces pages out between two whose positions are settled. A position counts panels from the front
 // cover, which is at 0, so each spread is an odd position and the next one.
+//
+// README.md numbers the preferences and the ties, under "Where the blanks go". padding.stet settles
+// the paper and the center page's side. The rest is chosen here, by these functions:
+//   preferences 2 and 3, few empty spreads and late ones  latest_after
+//   preference 4 at the front cover                       first_page_saving_for_front
+//   preference 4 at the back cover, and tie 3             leaves_blank_at_back
+//   tie 4, two spare blanks give pages their own spreads  parts_from_next, parts_from_previous
+//   tie 5, an odd blank goes early                        choose_position
 import ./order { Order, sides_agree }
 
 // A page whose position is settled.
@@ -7,10 +15,14 @@ pub data Pin { page: Size, position: Size }
 
 // What the pages before a page leave open to it.
 data Leeway {
-  earliest: Int,    // where it is if they're packed tight
-  latest: Int,      // the last position that leaves no spread empty
-  roomy: Int,       // the first position that leaves them two blanks to spare
-  can_share: Bool,  // whether the previous page can be a left-hand one
+  // Where it is if they're packed tight.
+  earliest: Int,
+  // The last position that leaves no spread empty.
+  latest: Int,
+  // The first position that leaves them two blanks for tie 4. That's two after the earliest, or
+  // four if two more are saved for the front cover.
+  roomy: Int,
+  previous_can_be_on_left: Bool,
 }
 
 fn is_on_left(position: Int) -> Bool { position % 2 == 1 }
@@ -76,6 +88,8 @@ fn earliest_after(order: Order, page: Size, previous: Int) -> Int {
   if is_on_its_side(order, page, previous + 1) { previous + 1 } else { previous + 2 }
 }
 
+// Preferences 2 and 3: a page goes no further than the spread after the previous page's. So if the
+// pages can't fill all the spreads between the pins, those left empty are the last ones.
 fn latest_after(order: Order, page: Size, previous: Int) -> Int {
   if order.is_tied_to_next(page - 1) { return previous + 1 }
 
@@ -98,9 +112,11 @@ pub fn earliest_position(order: Order, from: Pin, page: Size) -> Int {
   position
 }
 
-// A blank inside the front cover moves each page along, as far as the first that has to be on one
-// side. Returns that page if it would have to move too, since it then moves by a whole spread.
-fn page_moved_by_front_blank(order: Order) -> Size? {
+// Preference 4 wants a blank inside the front cover. That moves each page along, as far as the
+// first that has to be on one side. If that one is on its side already, it has to move by a whole
+// spread, which takes two blanks. Returns it, so that it and the pages after it save those two from
+// tie 4.
+fn first_page_saving_for_front(order: Order) -> Size? {
   for page in 1..order.pages.size {
     if order.must_be_on_left(page) or order.must_be_on_right(page) {
       return if page > 1 and is_on_its_side(order, page, page) { page } else { none }
@@ -122,10 +138,10 @@ fn find_leeways(order: Order, from: Pin, end: Size) -> List<Leeway> {
 
   claim never panics
 
-  moved = if from.page == 0 { page_moved_by_front_blank(order) } else { none }
+  first_saving = if from.page == 0 { first_page_saving_for_front(order) } else { none }
   start = from.position
   var leeways: List<Leeway> = [
-    Leeway { earliest: start, latest: start, roomy: start, can_share: false },
+    Leeway { earliest: start, latest: start, roomy: start, previous_can_be_on_left: false },
   ]
   for page in from.page + 1..end {
     invariant leeways.size == page - from.page and leeways[0].latest == from.position
@@ -137,12 +153,12 @@ fn find_leeways(order: Order, from: Pin, end: Size) -> List<Leeway> {
     proof sides_agree(order, page)
     previous = leeways[leeways.size - 1]
     earliest = earliest_after(order, page, previous.earliest)
-    kept_for_front = if moved is some(first) and page >= first { 2 } else { 0 }
+    saved_for_front = if first_saving is some(first) and page >= first { 2 } else { 0 }
     leeways.push(Leeway {
       earliest,
       latest: latest_after(order, page, previous.latest),
-      roomy: earliest + kept_for_front + 2,
-      can_share: if page - 1 == from.page {
+      roomy: earliest + saved_for_front + 2,
+      previous_can_be_on_left: if page - 1 == from.page {
         is_on_left(start)
       } else {
         not order.must_be_on_right(page - 1)
@@ -153,9 +169,24 @@ fn find_leeways(order: Order, from: Pin, end: Size) -> List<Leeway> {
   leeways
 }
 
-// Chooses a page's position, given the next page's. While there are two blanks to spare, the page
-// gets a spread to itself. A single blank is passed on toward the front, unless it can go inside
-// the back cover.
+// Tie 4: if the next page is on the right, two spare blanks leave it that spread to itself.
+fn parts_from_next(next: Int, leeway: Leeway) -> Bool {
+  not is_on_left(next) and next - 1 >= leeway.roomy
+}
+
+// Tie 4 again: if the previous page would come in on this one's left, two spare blanks let this one
+// take that side, and have the spread to itself.
+fn parts_from_previous(position: Int, leeway: Leeway) -> Bool {
+  leeway.previous_can_be_on_left and position >= leeway.roomy
+}
+
+// Preference 4: the last inside page moves to the left if there's any blank to spare. It does so
+// even with a blank that was saved for the front cover, which is tie 3, and even if empty spreads
+// follow, which is the exception in tie 5.
+fn leaves_blank_at_back(position: Int, leeway: Leeway) -> Bool { position > leeway.earliest }
+
+// Chooses a page's position, given the next page's. Unless there's a reason to put it earlier, the
+// page goes as late as it can, so an odd blank is passed on toward the front. That's tie 5.
 fn choose_position(order: Order, page: Size, next: Int, leeway: Leeway) -> Int {
   proved require page < order.back_cover(), suits(order, page + 1, next)
   proved require suits(order, page, leeway.earliest), suits(order, page, leeway.latest)
@@ -171,22 +202,23 @@ fn choose_position(order: Order, page: Size, next: Int, leeway: Leeway) -> Int {
 
   if order.is_tied_to_next(page) { return next - 1 }
 
-  parts_from_next = not is_on_left(next) and next - 1 >= leeway.roomy
-  position = min(if parts_from_next { next - 2 } else { next - 1 }, leeway.latest)
+  before_next = if parts_from_next(next, leeway) { next - 2 } else { next - 1 }
+  position = min(before_next, leeway.latest)
   if not is_on_its_side(order, page, position) { return position - 1 }
   if is_on_left(position) or order.must_be_on_right(page) { return position }
 
+  // The page is on the right, but the rules would allow it on the left of this spread too.
   prefers_left = if page + 1 == order.back_cover() {
-    position > leeway.earliest
+    leaves_blank_at_back(position, leeway)
   } else {
-    leeway.can_share and position >= leeway.roomy
+    parts_from_previous(position, leeway)
   }
 
   if prefers_left { position - 1 } else { position }
 }
 
 // Sets the positions of the two pins, and of the pages between. It works from the back, so that
-// spare blanks come late.
+// tie 4 starts with the last pages.
 pub fn space_out(order: Order, from: Pin, to: Pin, edit positions: List<Int>) {
   proved require from.page < to.page < order.pages.size, positions.size == order.pages.size
   proved require suits(order, from.page, from.position), suits(order, to.page, to.position)
