@@ -19,6 +19,9 @@ spec fn Stock.can_make(self, panel_count: Int) -> Bool {
 
 const front_cover = Pin { page: 0, position: 0 }
 
+// A booklet of one sheet has its center spread at positions 1 and 2, and then its back cover.
+const back_cover_of_one_sheet = 3
+
 fn with_blanks(positions: [Int]) -> List<Panel> {
   proved require positions.size >= 1, is_rising(positions)
   claim shows(result, positions, positions.size)
@@ -86,12 +89,13 @@ fn pad_around(order: Order, inner: Pin) -> List<Panel> {
 
   // Each sheet that's wrapped around that one adds two panels to either half.
   needed_before = spacing.earliest_position(order, front_cover, inner.page) - inner.position
-  needed_after = spacing.earliest_position(order, inner, order.back_cover()) - 3
+  needed_after =
+    spacing.earliest_position(order, inner, order.back_cover()) - back_cover_of_one_sheet
   added = max(needed_before, needed_after).round_up(2)
 
   var positions = List.filled(order.pages.size, 0)
   center = Pin { page: inner.page, position: inner.position + added }
-  back_cover = Pin { page: order.back_cover(), position: 3 + 2 * added }
+  back_cover = Pin { page: order.back_cover(), position: back_cover_of_one_sheet + 2 * added }
   proof earliest_moves_with_pin(order, inner, center, order.back_cover())
   proof ties_mean_one_sheet(order, inner)
   spacing.space_out(order, front_cover, center, edit positions)
@@ -103,14 +107,27 @@ fn pad_around(order: Order, inner: Pin) -> List<Panel> {
   booklet
 }
 
-// The lower rank has less paper, then fewer empty spreads, then later ones, and then more blanks
-// inside the covers.
-fn rank(booklet: [Panel]) -> (Int, Int, List<Bool>, Int) {
+// The fields are README.md's four preferences, and are compared in this order. The lower is better.
+data Rank {
+  panel_count: Int,
+  empty_spread_count: Int,
+  // One for each spread, from the front. False is the lower, so a later empty spread is better.
+  are_empty: List<Bool>,
+  pages_inside_covers: Int,
+}
+
+Rank is Ordered
+
+fn rank(booklet: [Panel]) -> Rank {
   inside = booklet[1..booklet.size - 1]
   are_empty =
     List.filled_by(inside.size / 2, at => inside[2 * at] == :blank and inside[2 * at + 1] == :blank)
-  printed_inside_covers = Int(inside[0] != :blank) + Int(inside[inside.size - 1] != :blank)
-  (booklet.size, are_empty.count(is_empty => is_empty), are_empty, printed_inside_covers)
+  Rank {
+    panel_count: booklet.size,
+    empty_spread_count: are_empty.count(is_empty => is_empty),
+    are_empty,
+    pages_inside_covers: Int(inside[0] != :blank) + Int(inside[inside.size - 1] != :blank),
+  }
 }
 
 fn pad_with_center(order: Order, center: Size) -> List<Panel> {
@@ -132,7 +149,7 @@ fn pad_with_center(order: Order, center: Size) -> List<Panel> {
   on_right = pad_around(order, right)
   if order.must_be_on_right(center) { return on_right }
 
-  // A tie goes to the right, since readers are used to a blank on the left.
+  // Tie 2: the right is preferred, since readers are used to a blank on the left.
   on_left = pad_around(order, left)
   if rank(on_left) < rank(on_right) { on_left } else { on_right }
 }
@@ -164,7 +181,7 @@ pub fn pad(order: Order, stock: Stock) -> List<Panel> {
     }
   }
 
-  // Places that the usual booklet keeps anyway don't move its blanks.
+  // Tie 1: places that the usual booklet keeps anyway don't move its blanks.
   if order.has_places() {
     usual = pad_without_center(order.without_places(), stock)
     if keeps_places(order, usual) { return usual }
