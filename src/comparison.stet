@@ -1,13 +1,13 @@
 // Leafs through two folded booklets side by side.
 import ./paper { Panel }
 
-// Spreads are numbered from 1, which is the one inside the front cover.
-pub type Place = front_cover | spread(Size) | back_cover
+// A cover or a spread. Spreads are numbered from 1, which is the one inside the front cover.
+pub type Viewpoint = front_cover | spread(Size) | back_cover
 
-// What a mourner sees at a place. The thinner booklet lacks the other's last spreads.
+// What a mourner sees at a viewpoint. The thinner booklet lacks the other's last spreads.
 pub type View = cover(Panel) | spread(left: Panel, right: Panel) | absent
 
-pub data Stop { place: Place, old_view: View, new_view: View }
+pub data Stop { viewpoint: Viewpoint, old_view: View, new_view: View }
 
 pub fn Stop.differs(self) -> Bool { @old_view != @new_view }
 
@@ -18,18 +18,18 @@ spec fn opened_at(booklet: [Panel], number: Int) -> (Panel, Panel)? {
   (booklet[2 * number - 1], booklet[2 * number])
 }
 
-// Whether a mourner could tell the booklets apart at this place, by a page, a blank, a page that's
-// turned, or a spread that only one of them has.
-pub spec fn looks_different(one: [Panel], other: [Panel], place: Place) -> Bool {
-  match place {
+// Whether a mourner could tell the booklets apart at this viewpoint, by a page, a blank, a page
+// that's turned, or a spread that only one of them has.
+pub spec fn looks_different(one: [Panel], other: [Panel], viewpoint: Viewpoint) -> Bool {
+  match viewpoint {
     :front_cover => one.first() != other.first()
     :spread(number) => opened_at(one, number) != opened_at(other, number)
     :back_cover => one.last() != other.last()
   }
 }
 
-pub spec fn is_seen_at(booklet: [Panel], place: Place, view: View) -> Bool {
-  match (place, view) {
+pub spec fn is_seen_at(booklet: [Panel], viewpoint: Viewpoint, view: View) -> Bool {
+  match (viewpoint, view) {
     (:front_cover, :cover(panel)) => booklet.first() == panel
     (:spread(number), :spread(left, right)) => opened_at(booklet, number) == (left, right)
     (:spread(number), :absent) => opened_at(booklet, number) is none
@@ -38,8 +38,8 @@ pub spec fn is_seen_at(booklet: [Panel], place: Place, view: View) -> Bool {
   }
 }
 
-fn view_at(booklet: [Panel], place: Place) -> View {
-  match place {
+fn view_at(booklet: [Panel], viewpoint: Viewpoint) -> View {
+  match viewpoint {
     :front_cover => :cover(booklet[0])
     :spread(number) if 2 * number < booklet.size =>
       :spread(booklet[2 * number - 1], booklet[2 * number])
@@ -48,41 +48,45 @@ fn view_at(booklet: [Panel], place: Place) -> View {
   }
 }
 
-fn place_at(index: Size, last_index: Size) -> Place {
+fn viewpoint_at(index: Size, last_index: Size) -> Viewpoint {
   if index == 0 { :front_cover } else if index == last_index { :back_cover } else { :spread(index) }
 }
 
-// Returns a stop for every place. The back covers share one, even if one booklet is thicker.
+// Returns a stop for every viewpoint. The back covers share one, even if one booklet is thicker.
 pub fn compare(old_booklet: [Panel], new_booklet: [Panel]) -> List<Stop> {
   require old_booklet.size >= 2 and old_booklet.size % 2 == 0
   require new_booklet.size >= 2 and new_booklet.size % 2 == 0
 
   claim result.any(stop => stop.differs()) == (old_booklet != new_booklet)
 
-  // Every place that looks different is marked, and no other.
-  claim every place: Place {
-    result.any(stop => stop.place == place and stop.differs())
-      == looks_different(old_booklet, new_booklet, place)
+  // Every viewpoint that looks different is marked, and no other.
+  claim every viewpoint: Viewpoint {
+    result.any(stop => stop.viewpoint == viewpoint and stop.differs())
+      == looks_different(old_booklet, new_booklet, viewpoint)
   }
 
   // Each stop shows what each booklet really has there.
   claim every stop in result {
-    is_seen_at(old_booklet, stop.place, stop.old_view)
-      and is_seen_at(new_booklet, stop.place, stop.new_view)
+    is_seen_at(old_booklet, stop.viewpoint, stop.old_view)
+      and is_seen_at(new_booklet, stop.viewpoint, stop.new_view)
   }
 
-  // The stops go through the thicker booklet from cover to cover, so no place is counted twice.
+  // The stops go through the thicker booklet from cover to cover, so no viewpoint is counted twice.
   claim 2 * result.size - 2 == max(old_booklet.size, new_booklet.size)
-  claim result[0].place == :front_cover and result[result.size - 1].place == :back_cover
-  claim every number in 1..result.size - 1 { result[number].place == :spread(number) }
+  claim result[0].viewpoint == :front_cover and result[result.size - 1].viewpoint == :back_cover
+  claim every number in 1..result.size - 1 { result[number].viewpoint == :spread(number) }
 
   claim never panics
   claim terminates
 
   last_index = max(old_booklet.size, new_booklet.size) / 2
   stops = List.filled_by(last_index + 1, index => {
-    place = place_at(index, last_index)
-    Stop { place, old_view: view_at(old_booklet, place), new_view: view_at(new_booklet, place) }
+    viewpoint = viewpoint_at(index, last_index)
+    Stop {
+      viewpoint,
+      old_view: view_at(old_booklet, viewpoint),
+      new_view: view_at(new_booklet, viewpoint),
+    }
   })
 
   // The last spread shows any difference in thickness.

@@ -1,8 +1,8 @@
 import ./notation { panels }
 
-fn differences(old_booklet: Str, new_booklet: Str) -> List<Place> {
+fn differences(old_booklet: Str, new_booklet: Str) -> List<Viewpoint> {
   stops = compare(panels(old_booklet), panels(new_booklet))
-  stops.filter(stop => stop.differs()).map(stop => stop.place)
+  stops.filter(stop => stop.differs()).map(stop => stop.viewpoint)
 }
 
 expect differences("1  2 3  4", "1  2 3  4") == []

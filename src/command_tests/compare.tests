@@ -157,20 +157,21 @@ fn views_of(booklet: [Text]) -> Map<Text, List<Text>> {
   views
 }
 
-test "compare stars just the places where the two printed booklets differ" (request: Request)
-    with scenarios {
+test "compare stars just the covers and spreads where the two printed booklets differ" (
+  request: Request,
+) with scenarios {
   with_tool(() => {
     old_booklet = make_booklet(request.output_of("sheets --old"))
     old_views = views_of(old_booklet)
     new_views = views_of(make_booklet(request.output_of("sheets")))
     var rows = List<List<Text>>(), stars = 0
-    for place in (if old_views.size > new_views.size { old_views } else { new_views }).keys() {
-      old_view = old_views.get(place) else ["(no such spread)"]
-      new_view = new_views.get(place) else ["(no such spread)"]
+    for label in (if old_views.size > new_views.size { old_views } else { new_views }).keys() {
+      old_view = old_views.get(label) else ["(no such spread)"]
+      new_view = new_views.get(label) else ["(no such spread)"]
       if old_view == new_view {
-        rows.push([place, "both"] + old_view)
+        rows.push([label, "both"] + old_view)
       } else {
-        rows.extend([["* {place}", "old"] + old_view, ["new"] + new_view])
+        rows.extend([["* {label}", "old"] + old_view, ["new"] + new_view])
         stars += 1
       }
     }

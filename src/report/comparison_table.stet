@@ -1,14 +1,14 @@
 // What `compare` prints: the two booklets side by side, and a verdict on each.
 import ../columns
-import ../comparison { Place, Stop, View }
+import ../comparison { Stop, View, Viewpoint }
 import ../order { Order, Page }
 import ../paper { Panel }
 import ../rules
 import ./findings { verdict }
 import ./page_names { panel_name, reads_as }
 
-fn place_name(place: Place) -> Text {
-  match place {
+fn viewpoint_name(viewpoint: Viewpoint) -> Text {
+  match viewpoint {
     :front_cover => "Front cover"
     :spread(number) => "Spread {number}"
     :back_cover => "Back cover"
@@ -39,7 +39,7 @@ spec fn is_view_row(row: [Text], version: Str, view: View) -> Bool {
 }
 
 fn stop_rows(pages: [Page], stop: Stop) -> List<List<Text>> {
-  // A place has a star exactly if its views differ, and each view is listed under its own version.
+  // A stop has a star exactly if its views differ, and each view is listed under its own version.
   claim if stop.old_view == stop.new_view {
     result.size == 1
       and is_view_row(result[0], "both", stop.new_view)
@@ -51,13 +51,13 @@ fn stop_rows(pages: [Page], stop: Stop) -> List<List<Text>> {
       and result[0][0].starts_with("*")
   }
 
-  place = place_name(stop.place)
+  label = viewpoint_name(stop.viewpoint)
   if not stop.differs() {
-    return [["  {place}", "both"] + view_cells(pages, stop.new_view)]
+    return [["  {label}", "both"] + view_cells(pages, stop.new_view)]
   }
 
   [
-    ["* {place}", "old"] + view_cells(pages, stop.old_view),
+    ["* {label}", "old"] + view_cells(pages, stop.old_view),
     ["", "new"] + view_cells(pages, stop.new_view),
   ]
 }

@@ -3,7 +3,7 @@ import ../order { Page }
 import ../paper { Panel }
 import ../titles
 
-// A page's number is its place in the list, so it's the same in both versions.
+// A page's number comes from the list, so it's the same in both versions.
 pub fn page_name(pages: [Page], page: Size) -> Text {
   claim reads_as(result, :upright(page))
 
