@@ -241,13 +241,13 @@ test "any 2 to 4 pages between plain covers get the best booklet, unless they ha
 }
 
 // Few places are given, or nearly every long list would be refused.
-type Item = single | pair | on_left | on_right
-type Items = List<Item> where it.size <= 24
+type Group = single | pair | on_left | on_right
+type Groups = List<Group> where it.size <= 24
 
-data Request { items: Items, fills_front: Bool, fills_back: Bool, center: (u8, Bool)? }
+data LongList { groups: Groups, fills_front: Bool, fills_back: Bool, center: (u8, Bool)? }
 
-fn Request.pages(self) -> List<Page> {
-  var inside = @items.flat_map(item => match item {
+fn LongList.pages(self) -> List<Page> {
+  var inside = @groups.flat_map(group => match group {
     :single => pages_of(".")
     :pair => pages_of("<>")
     :on_left => pages_of(".", "l")
@@ -267,6 +267,6 @@ fn Request.pages(self) -> List<Page> {
   [plain_page] + inside + [plain_page]
 }
 
-test "a long list with places gets the best booklet" (request: Request, stock: Stock) {
-  expect_best_booklet(request.pages(), stock)
+test "a long list with places gets the best booklet" (list: LongList, stock: Stock) {
+  expect_best_booklet(list.pages(), stock)
 }

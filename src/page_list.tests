@@ -81,11 +81,11 @@ test "an @ after anything that can be seen is part of the title" (gap: List<Unse
   expect parse("page {title}") == [Page { title }]
 }
 
-table Title | text: Str {
-  plain     | "The Lord's Prayer"
-  accented  | "Zoë, 1941–2026"
-  numbered  | "Hymn #23"
-  keyword   | "facing page"
+table TypedTitle | text: Str {
+  plain          | "The Lord's Prayer"
+  accented       | "Zoë, 1941–2026"
+  numbered       | "Hymn #23"
+  keyword        | "facing page"
 }
 
 table Ending | text: Str {
@@ -96,7 +96,7 @@ table Ending | text: Str {
   commented  | "\n# page Left out\n"
 }
 
-test "every page that is written is read back" (lines: List<(Title, Bool, Place?, Ending)>) {
+test "every page that is written is read back" (lines: List<(TypedTitle, Bool, Place?, Ending)>) {
   var text = "", expected = List<Page>()
   for (title, faces_previous, place, ending) in lines {
     word = if faces_previous { "facing" } else { "page" }
