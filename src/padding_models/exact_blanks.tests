@@ -1,6 +1,7 @@
-// Where the blanks go in a list without places. This is the padding as it was before there were
-// places, and such a list has to keep exactly these blanks.
-import ./paper { Panel }
+// Works out exactly where each blank goes in a list without places. The searches accept any booklet
+// that ties for best, so this is what holds the padding to README.md's ties. It goes by runs of
+// unmarked pages, where the program goes a page at a time.
+import ../paper { Panel }
 
 // The unmarked pages in `start..end`, which have a cover or a facing pair on each side.
 data Run { start: Size, end: Size }

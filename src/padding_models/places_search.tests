@@ -1,10 +1,14 @@
-// A slow search for the best booklet, written from the words of the ticket. It knows nothing of
-// conflicts or of how the program places its blanks, and tries every way to fill each spread.
-import ./order { Page, Place }
-import ./paper { Panel }
+// A slow search for the best booklet, written from README.md's places and preferences. It knows
+// nothing of conflicts or of how the program places its blanks, and tries every way to fill each
+// spread.
+import ../order { Page, Place }
+import ../paper { Panel }
 
 // Of two booklets of one size, the one with the lower score is better. It holds the number of empty
 // spreads, whether each spread is empty, and the number of covers with a page inside.
+//
+// A center or inside-back page can force empty spreads before the last. The counts in
+// blemishes.tests can't tell which of two such booklets has them later, so this keeps each spread.
 pub type Score = (Int, List<Bool>, Int)
 
 // Spreads are numbered from 1.
