@@ -88,6 +88,11 @@ test "if only one cover can have a blank inside, it's the back one" {
   expect placed(".........", "...llr...") == panels("1  2 3  4 _  5 6  _ 7  8 _  9")
 }
 
+test "an odd blank follows the last inside page, even if empty spreads come after it" {
+  expect padded(".<><><>..") == panels("1  2 3  4 5  6 7  8 _  _ _  9")
+  expect placed(".<><><><>..", ".......c...") == panels("1  2 3  4 5  6 7  8 9  10 _  _ _  _ _  11")
+}
+
 test "two spare blanks go among the last pages, and an odd one goes early" {
   expect placed(".........", ".f.r...b.") == panels("1  2 _  3 4  _ 5  6 7  _ 8  9")
 }
